@@ -1,0 +1,49 @@
+test "the sixteen bytes are laid out as documented" {
+  var state = State.new(3, 25, 0x1234)
+  state.set(15, 99)
+  for _ in 0..258 { state.add_point() }
+  state.lose_life()
+  expect not state.count_tick()
+  expect state.bytes == [2, 2, 1, 0x34, 0x12, 1, 25, 0, 0, 0, 0, 0, 0, 0, 0, 99]
+}
+
+test "the score has four digits, and then rolls over" {
+  var state = State.new(1, 1, 1)
+  for _ in 0..9876 { state.add_point() }
+  expect Place.all.map(place => state.value(:digit(place))) == [6, 7, 8, 9]
+  for _ in 9876..10_001 { state.add_point() }
+  expect state.score() == 1
+}
+
+test "a beat falls once in each `pace` ticks" (pace: u8) {
+  var state = State.new(1, pace, 1)
+  for tick in 1..=600 { expect state.count_tick() == (tick % max(Int(pace), 1) == 0) }
+}
+
+test "the dice visit every seed, and so are fair" {
+  start = State.new(1, 1, 1)
+  var state = copy start, counts = [0; 4]
+  for _ in 0..65_535 { counts[state.roll(4)] += 1 }
+  expect counts == [16_383, 16_384, 16_384, 16_384]
+  expect state == start
+}
+
+fn relations_between(left: u8, right: u8) -> Text {
+  state = State.new(left, 1, 1)
+  holding =
+    Relation.all.filter(relation => state.meets([:compare(:lives, relation, :number(right))]))
+  holding.map(relation => relation.symbol).join(" ")
+}
+
+expect relations_between(2, 3) == "!= < <="
+expect relations_between(3, 3) == "= <= >="
+expect relations_between(4, 3) == "!= > >="
+
+test "all of a list's conditions have to hold" {
+  var state = State.new(3, 1, 1)
+  state.set(7, 0b101)
+  expect state.meets([])
+  expect state.meets([:has_bit(:cell(7), 2), :among(:cell(7), [1, 5])])
+  expect not state.meets([:has_bit(:cell(7), 1), :among(:cell(7), [1, 5])])
+  expect not state.meets([:has_bit(:cell(7), 2), :among(:cell(7), [1, 4])])
+}
