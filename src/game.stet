@@ -1,0 +1,99 @@
+// Runs the table of moves. Nothing here can see the screen: a tick takes the state, the table and
+// the buttons that were pressed, and nothing else.
+import ./state { Cell, Condition, Sides, State, Value }
+
+pub type Event = beat | press(button: Size)
+
+pub table Operator | symbol: Str {
+  set              | "="
+  add              | "+="
+  subtract         | "-="
+  combine          | "or="
+  mask             | "and="
+  shift_left       | "<<="
+  shift_right      | ">>="
+}
+
+pub type Action = change(Cell, Operator, Value) | roll(Cell, Sides) | caught | missed | stop
+
+pub data Move { event: Event, conditions: List<Condition>, actions: List<Action> }
+
+pub data Tally { catches: Int = 0, misses: Int = 0 }
+
+// A cell is a byte, and wraps around as the chip's would.
+fn Operator.apply(self, cell: u8, value: u8) -> u8 {
+  match self {
+    :set => value
+    :add => cell +% value
+    :subtract => cell -% value
+    :combine => cell | value
+    :mask => cell & value
+    :shift_left => if value < 8 { cell <<% value } else { 0 }
+    :shift_right => if value < 8 { cell >> value } else { 0 }
+  }
+}
+
+// Returns whether the moves below this one should still be tried.
+fn make_move(edit state: State, actions: [Action], edit tally: Tally) -> Bool {
+  claim state.lives() + tally.misses == old state.lives() + old tally.misses
+  claim state.lives() <= old state.lives()
+  claim if not actions.has(:missed) { state.lives() == old state.lives() }
+  claim if old state.is_over() { state == old state and tally == old tally }
+
+  for action in actions {
+    if state.is_over() { return false }
+    match action {
+      :change(cell, operator, value) =>
+        state.set(cell, operator.apply(state.bytes[cell], state.value(value)))
+      :roll(cell, sides) => {
+        rolled = state.roll(sides)
+        state.set(cell, rolled)
+      }
+      :caught => {
+        state.add_point()
+        tally.catches += 1
+      }
+      :missed => {
+        state.lose_life()
+        tally.misses += 1
+      }
+      :stop => return false
+    }
+  }
+
+  true
+}
+
+spec fn can_miss(moves: [Move], event: Event) -> Bool {
+  any move in moves { move.event == event and move.actions.has(:missed) }
+}
+
+// Tries the event's moves from the top. Each sees what those above it have done.
+fn handle(edit state: State, moves: [Move], event: Event, edit tally: Tally) {
+  claim state.lives() + tally.misses == old state.lives() + old tally.misses
+  claim state.lives() <= old state.lives()
+  claim if not can_miss(moves, event) { state.lives() == old state.lives() }
+  claim if old state.is_over() { state == old state and tally == old tally }
+
+  for move in moves {
+    if move.event == event and state.meets(move.conditions) {
+      if not make_move(edit state, move.actions, edit tally) { return }
+    }
+  }
+}
+
+// The presses come before the beat, so a press at the last moment still counts.
+pub fn tick(edit state: State, moves: [Move], buttons: [Size]) -> Tally {
+  // Each miss costs exactly one life, and nothing else costs or gives one.
+  claim result.misses >= 0 and state.lives() == old state.lives() - result.misses
+  claim if result.misses > 0 {
+    can_miss(moves, :beat) or any button in buttons { can_miss(moves, :press(button)) }
+  }
+
+  claim if old state.is_over() { state == old state and result == Tally {} }
+
+  var tally = Tally {}
+  for button in buttons { handle(edit state, moves, :press(button), edit tally) }
+  if not state.is_over() and state.count_tick() { handle(edit state, moves, :beat, edit tally) }
+  tally
+}
