@@ -1,0 +1,30 @@
+// Reads a list of button presses. Each line is a time in milliseconds and a button, as in
+// `1500 left`, and the last may be `9000 end`.
+import ./words { Mistake }
+
+// The chip reads its buttons, runs the game and scans the glass once in each tick.
+pub const tick_ms = 20
+
+// With no `end`, a run goes on for this long after the last press.
+const default_wait_ms = 1000
+
+pub data Press { tick: Int, button: Size }
+
+// The presses are in order, and none is after the last tick.
+pub data Script { presses: List<Press>, last_tick: Int }
+
+pub fn parse(text: Str, buttons: [Text]) -> Script fails Mistake {
+  var presses = List<Press>(), latest_ms = 0, has_ended = false
+  words.each_line(text, (edit line) => {
+    if has_ended { fail line.mistake("nothing can come after `end`") }
+    latest_ms = line.number("a time in milliseconds", latest_ms, u32.max_value())
+    has_ended = line.skip("end")
+    if not has_ended {
+      button = line.read("one of the design's buttons", word => buttons.find_where(b => b == word))
+      presses.push(Press { tick: latest_ms / tick_ms, button })
+    }
+  })
+
+  end_ms = if has_ended { latest_ms } else { latest_ms + default_wait_ms }
+  Script { presses, last_tick: end_ms / tick_ms }
+}
