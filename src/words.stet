@@ -30,10 +30,12 @@ pub fn Words.expected(self, what: Str) -> Mistake {
 
 pub fn Words.peek(self) -> Str? { (try @items.get(@at))[..] }
 
+pub fn Words.advance(edit self) { @at += 1 }
+
 // Moves past the next word if it's this one.
 pub fn Words.skip(edit self, word: Str) -> Bool {
   is_next = @peek() == word
-  if is_next { @at += 1 }
+  if is_next { @advance() }
   is_next
 }
 
@@ -45,7 +47,7 @@ pub fn Words.need(edit self, word: Str) fails Mistake {
 pub fn Words.read<T: Owned>(edit self, what: Str, meaning: fn(Str) -> T?) -> T fails Mistake {
   word = @peek() else fail @expected(what)
   value = meaning(word) else fail @expected(what)
-  @at += 1
+  @advance()
   value
 }
 
@@ -54,7 +56,7 @@ pub fn Words.number(edit self, what: Str, low: Int, high: Int) -> Int fails Mist
 
   number = @peek()?.to_int() else fail @expected("{what} from {low} to {high}")
   if number < low or number > high { fail @expected("{what} from {low} to {high}") }
-  @at += 1
+  @advance()
   number
 }
 
