@@ -1,0 +1,136 @@
+// Reads a design: its screen, pins and shapes, and through a Rulebook its game.
+import ./art { Area, Figure, Point, Stroke, Tool }
+import ./digits { Segment }
+import ./game { Move }
+import ./rulebook { Rulebook }
+import ./state { Condition, State }
+import ./wiring { Pins }
+import ./words { Mistake, Words }
+
+// A shape is lit while all of its conditions hold.
+pub data Shape { name: Text, figure: Figure, conditions: List<Condition> }
+
+// Scenery is printed behind the glass, so it's always there and takes no wires.
+pub data Print { ink: Ink, figure: Figure }
+
+pub type Ink = red | green
+
+pub data Design {
+  screen: Area,
+  pins: Pins,
+  shapes: List<Shape>,
+  prints: List<Print>,
+  buttons: List<Text>,
+  moves: List<Move>,
+  start: State,
+}
+
+const settings: List<Text> = ["screen", "pins", "lives", "pace", "seed"]
+
+type Draft {
+  book: Rulebook,
+  screen: Area? = none,
+  pins: Pins? = none,
+  given_settings: Set<Text> = Set(),
+  arts: Map<Text, List<Stroke>> = Map(),
+  open_art: Text? = none,
+  shapes: List<Shape> = [],
+  shape_names: Set<Text> = Set(),
+  prints: List<Print> = [],
+}
+
+pub fn parse(text: Str) -> Design fails Mistake {
+  var draft = Draft { book: Rulebook.new() }
+  words.each_line(text, (edit line) => draft.read(edit line))
+  lacks = Mistake { line: max(text.lines().size, 1), message: "a design needs `screen` and `pins`" }
+  Design {
+    screen: draft.screen else fail lacks,
+    pins: draft.pins else fail lacks,
+    shapes: draft.shapes,
+    prints: draft.prints,
+    buttons: draft.book.buttons,
+    moves: draft.book.moves,
+    start: draft.book.start(),
+  }
+}
+
+fn Draft.read(edit self, edit line: Words) fails Mistake {
+  keyword = line.read("a keyword", word => "{word}")
+  if settings.has(keyword) {
+    if @given_settings.has(keyword) { fail line.mistake("`{keyword}` is given twice") }
+    @given_settings.add(keyword)
+  }
+
+  if keyword is not "line" | "cut" | "fill" { @open_art = none }
+  match keyword {
+    "screen" => {
+      width = line.number("a width", 1, 32_767)
+      @screen = Area { right: width, bottom: line.number("a height", 1, 32_767) }
+    }
+    "pins" => @pins = line.number("a count of pins", 2, 65_535)
+    "art" => {
+      name = line.new_name(name => @arts.has(name))
+      @arts[name] = []
+      @open_art = name
+    }
+    "line" => @read_stroke(:line(line.number("a pen's width", 1, 255)), edit line)
+    "cut" => @read_stroke(:cut(line.number("a pen's width", 1, 255)), edit line)
+    "fill" => @read_stroke(:fill, edit line)
+    "shape" => {
+      name = @read_shape_name(edit line)
+      figure = @read_figure(edit line)
+      @shapes.push(Shape { name, figure, conditions: @read_when_lit(edit line) })
+    }
+    "digit" => @read_digit(edit line)
+    "print" => {
+      ink = line.read("`red` or `green`", word => Ink.from_name(word))
+      @prints.push(Print { ink, figure: @read_figure(edit line) })
+    }
+    else => if not @book.read(keyword, edit line) {
+      fail line.mistake("a line can't start with `{keyword}`")
+    }
+  }
+}
+
+fn read_point(edit line: Words) -> Point fails Mistake {
+  x = line.number("an x", -32_767, 32_767)
+  Point { x, y: line.number("a y", -32_767, 32_767) }
+}
+
+fn Draft.read_stroke(edit self, tool: Tool, edit line: Words) fails Mistake {
+  name = @open_art else fail line.mistake("a stroke has to follow `art` or another stroke")
+  fewest = if tool is :fill { 3 } else { 1 }
+  var points = List<Point>()
+  while points.size < fewest or line.peek() is not none { points.push(read_point(edit line)) }
+  @arts.get_or_insert(name, []).push(Stroke { tool, points })
+}
+
+fn Draft.read_figure(self, edit line: Words) -> Figure fails Mistake {
+  strokes = line.read("the name of some art", word => copy try @arts.get(word))
+  origin = read_point(edit line)
+  Figure { strokes, origin, is_flipped: line.skip("flip") }
+}
+
+fn Draft.read_shape_name(edit self, edit line: Words) -> Text fails Mistake {
+  name = line.new_name(name => @shape_names.has(name))
+  @shape_names.add(name)
+  name
+}
+
+fn Draft.read_when_lit(self, edit line: Words) -> List<Condition> fails Mistake {
+  if line.skip("|") { @book.read_conditions(edit line) } else { [] }
+}
+
+fn Draft.read_digit(edit self, edit line: Words) fails Mistake {
+  name = @read_shape_name(edit line)
+  value = @book.read_value(edit line)
+  origin = read_point(edit line)
+  height = line.number("a height", 12, 255)
+  shown_when = @read_when_lit(edit line)
+  for segment in Segment.all {
+    var conditions = copy shown_when
+    conditions.push(:among(value, segment.values()))
+    figure = Figure { strokes: [segment.stroke(height)], origin }
+    @shapes.push(Shape { name: "{name}.{segment.name}", figure, conditions })
+  }
+}
