@@ -1,0 +1,85 @@
+// The scanning driver. In each tick it sweeps the rows twice, the second time with every voltage
+// reversed. A sweep gives each row one slot, in which the columns carry that row's picture.
+//
+// Voltages here are whole steps, and a crystal sees its row's less its column's:
+//
+//                                 lit column: -1   unlit column: +1
+//   selected row: bias - 1             bias            bias - 2
+//   any other row: 0                     1                -1
+//
+// So an unlit shape is never at rest, which is one cause of ghosts. The other is that a column wire
+// is slow, and keeps its last level for the first part of each slot. Between sweeps, it's at 0.
+
+pub type Rows = Int where 1 <= it <= 32_767
+pub type Bias = Int where 2 <= it <= 182
+
+// A slot is divided into this many parts, and a column wire lags by less than half of them.
+const slot_parts = 100
+pub type Lag = Int where 0 <= it <= 49
+
+pub type Driver { pub readonly rows: Rows, pub readonly bias: Bias, pub readonly lag: Lag }
+
+// Lit and unlit shapes differ most with a bias of 1 + the square root of the rows, to the nearest.
+pub fn Driver.new(rows: Rows, lag: Lag) -> Driver {
+  root = rows.isqrt()
+  Driver { rows, bias: if rows > root * (root + 1) { root + 2 } else { root + 1 }, lag }
+}
+
+table Sweep | sign: Int {
+  positive  | 1
+  negative  | -1
+}
+
+fn Driver.selected_row_level(self, sweep: Sweep) -> Int { sweep.sign * (@bias - 1) }
+
+fn column_level(is_lit: Bool, sweep: Sweep) -> Int {
+  if is_lit { -sweep.sign } else { sweep.sign }
+}
+
+// Adds up the square of a crystal's voltage over a slot, as its column goes from `before` to
+// `after`.
+fn Driver.slot_energy(self, row_level: Int, before: Int, after: Int) -> Int {
+  (early, late) = (row_level - before, row_level - after)
+  @lag * early * early + (slot_parts - @lag) * late * late
+}
+
+// Scans one column for a tick, and sets each row's energy: the sum of its squared voltage over
+// time.
+//
+// Every row but the selected one is at 0, so they all get the same from a slot. That's added up
+// once for the column, and each row corrects it for its own slot, which saves a pass for each row.
+pub fn Driver.scan(self, lit: [Bool], edit energies: [Int]) {
+  require lit.size == @rows, energies.size == @rows
+
+  energies.fill(0)
+  var unselected_total = 0
+  for sweep in Sweep.all {
+    var before = 0
+    for row, is_lit in lit {
+      after = column_level(is_lit, sweep)
+      unselected = @slot_energy(0, before, after)
+      unselected_total += unselected
+      energies[row] += @slot_energy(@selected_row_level(sweep), before, after) - unselected
+      before = after
+    }
+  }
+
+  for edit energy in energies { energy += unselected_total }
+}
+
+// Returns the steady voltage that has the same energy, its root mean square, for a step of
+// `step_mv`.
+pub fn Driver.rms_mv(self, energy: Int, step_mv: u16) -> Int {
+  (energy * Int(step_mv) * Int(step_mv) / (2 * @rows * slot_parts)).isqrt()
+}
+
+// Returns the step that puts a lit shape as far above `middle_mv` as an unlit one is below it.
+pub fn Driver.step_around(self, middle_mv: u16) -> u16 {
+  trial_step = u16.max_value()
+  lit = @rms_mv(@ideal_energy(@bias), trial_step)
+  unlit = @rms_mv(@ideal_energy(@bias - 2), trial_step)
+  u16((2 * Int(middle_mv) * Int(trial_step) + (lit + unlit) / 2) / (lit + unlit))
+}
+
+// The energy with no lag, of a crystal that has this level in its own slot.
+fn Driver.ideal_energy(self, level: Int) -> Int { 2 * slot_parts * (level * level + @rows - 1) }
