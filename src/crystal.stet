@@ -1,0 +1,44 @@
+// The liquid crystal: the shade that a voltage calls for, and how slowly it gets there.
+import ./presses { tick_ms }
+
+// Darkness is in hundredths of a percent.
+pub const black = 10_000
+pub type Darkness = Int where 0 <= it <= black
+
+// The crystal is clear up to its threshold, and black from its saturation on.
+pub data Curve { threshold_mv: u16, saturation_mv: u16 } where threshold_mv < saturation_mv
+
+pub fn Curve.middle_mv(self) -> u16 { u16((Int(@threshold_mv) + @saturation_mv + 1) / 2) }
+
+// Between the two it follows an S, the cubic 3x² - 2x³.
+pub fn Curve.darkness(self, rms_mv: Int) -> Darkness {
+  if rms_mv <= @threshold_mv { return 0 }
+  if rms_mv >= @saturation_mv { return black }
+  (above, span) = (rms_mv - @threshold_mv, Int(@saturation_mv - @threshold_mv))
+  black * above * above * (3 * span - 2 * above) / (span * span * span)
+}
+
+// The part of its way that a crystal goes in one tick, out of `whole_way`.
+const whole_way = 65_536
+pub type Speed = Int where 1 <= it <= whole_way
+
+// Returns the speed of a first-order response with this time constant. With 0, it's instant.
+pub fn speed(time_constant_ms: u16) -> Speed {
+  whole_way * tick_ms / (tick_ms + Int(time_constant_ms))
+}
+
+// Returns the darkness one tick later. A step is rounded up, or the crystal would never arrive.
+pub inline fn approach(now: Darkness, target: Darkness, rise: Speed, fall: Speed) -> Darkness {
+  claim if now < target { now < result <= target }
+  claim if now > target { target <= result < now }
+  claim if now == target { result == now }
+
+  if now < target {
+    now + ((target - now) * rise + whole_way - 1) / whole_way
+  } else {
+    now - ((now - target) * fall + whole_way - 1) / whole_way
+  }
+}
+
+// Returns the light that comes back, in hundredths of a percent. Even black returns a tenth of it.
+pub fn reflectance(darkness: Darkness) -> Int { black - darkness * 9 / 10 }
