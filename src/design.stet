@@ -1,7 +1,9 @@
-// Reads a design: its screen, pins and shapes, and through a Rulebook its game.
+// Reads a design: its screen, pins, glass and shapes, and through a Rulebook its game.
 import ./art { Area, Figure, Point, Stroke, Tool }
+import ./crystal { Curve }
 import ./digits { Segment }
 import ./game { Move }
+import ./glass { Optics }
 import ./rulebook { Rulebook }
 import ./state { Condition, State }
 import ./wiring { Pins }
@@ -18,6 +20,7 @@ pub type Ink = red | green
 pub data Design {
   screen: Area,
   pins: Pins,
+  optics: Optics,
   shapes: List<Shape>,
   prints: List<Print>,
   buttons: List<Text>,
@@ -25,12 +28,15 @@ pub data Design {
   start: State,
 }
 
-const settings: List<Text> = ["screen", "pins", "lives", "pace", "seed"]
+const settings: List<Text> = [
+  "screen", "pins", "crystal", "rise", "fall", "lag", "supply", "lives", "pace", "seed",
+]
 
 type Draft {
   book: Rulebook,
   screen: Area? = none,
   pins: Pins? = none,
+  optics: Optics = Optics {},
   given_settings: Set<Text> = Set(),
   arts: Map<Text, List<Stroke>> = Map(),
   open_art: Text? = none,
@@ -46,6 +52,7 @@ pub fn parse(text: Str) -> Design fails Mistake {
   Design {
     screen: draft.screen else fail lacks,
     pins: draft.pins else fail lacks,
+    optics: draft.optics,
     shapes: draft.shapes,
     prints: draft.prints,
     buttons: draft.book.buttons,
@@ -68,6 +75,11 @@ fn Draft.read(edit self, edit line: Words) fails Mistake {
       @screen = Area { right: width, bottom: line.number("a height", 1, 32_767) }
     }
     "pins" => @pins = line.number("a count of pins", 2, 65_535)
+    "crystal" => @optics.curve = read_curve(edit line)
+    "rise" => @optics.rise_ms = u16(line.number("milliseconds", 0, 65_535))
+    "fall" => @optics.fall_ms = u16(line.number("milliseconds", 0, 65_535))
+    "lag" => @optics.lag = line.number("a percentage", 0, 49)
+    "supply" => @optics.supply_mv = u16(line.number("millivolts", 0, 65_535))
     "art" => {
       name = line.new_name(name => @arts.has(name))
       @arts[name] = []
@@ -90,6 +102,12 @@ fn Draft.read(edit self, edit line: Words) fails Mistake {
       fail line.mistake("a line can't start with `{keyword}`")
     }
   }
+}
+
+fn read_curve(edit line: Words) -> Curve fails Mistake {
+  threshold_mv = line.number("a threshold in millivolts", 0, 65_534)
+  saturation_mv = line.number("a saturation in millivolts", threshold_mv + 1, 65_535)
+  Curve { threshold_mv: u16(threshold_mv), saturation_mv: u16(saturation_mv) }
 }
 
 fn read_point(edit line: Words) -> Point fails Mistake {

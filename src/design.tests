@@ -15,6 +15,15 @@ test "shapes and prints place their art" {
   expect design.prints.map(print => (print.ink, print.figure.is_flipped)) == [(:green, false)]
 }
 
+test "the glass's settings" {
+  expect parse(top).optics == Optics {}
+  curve = Curve { threshold_mv: 900, saturation_mv: 901 }
+  expect parse(top + "crystal 900 901\nrise 1\nfall 2\nlag 3\nsupply 4").optics
+    == Optics { curve, rise_ms: 1, fall_ms: 2, lag: 3, supply_mv: 4 }
+  expect complaint(top + "crystal 900 900")
+    == "line 6: expected a saturation in millivolts from 901 to 65535, but found `900`"
+}
+
 fn lit_names(text: Str) -> Text {
   design = parse(text)
   lit = design.shapes.filter(shape => design.start.meets(shape.conditions))

@@ -1,0 +1,42 @@
+fn four_rows(optics: Optics) -> Glass { Glass.new(wiring.assign(19, 9), optics) }
+
+fn settle(edit glass: Glass) {
+  while glass.respond() {}
+}
+
+test "a shape darkens quickly and fades slowly" {
+  var glass = Glass.new(wiring.assign(1, 2), Optics { lag: 0, rise_ms: 20, fall_ms: 60 })
+  var seen = List<Int>()
+  for is_lit in [true, true, true, false, false] {
+    glass.show(_ => is_lit)
+    expect glass.respond()
+    seen.push(glass.darkness[0])
+  }
+
+  expect seen == [5000, 7500, 8750, 6562, 4921]
+  settle(edit glass)
+  expect glass.darkness == [0]
+}
+
+test "an unlit shape is a ghost, and more so just after a lit one in its column" {
+  var glass = four_rows(Optics {})
+  glass.show(shape => shape == 0)
+  settle(edit glass)
+  expect glass.darkness == glass.targets
+  expect glass.darkness[0] > 9000
+  expect 0 < glass.darkness[2] < glass.darkness[1] < 2000
+}
+
+test "more rows give less contrast" {
+  gaps = [57, 30, 18, 15].map(pins => {
+    var glass = Glass.new(wiring.assign(56, pins), Optics { lag: 0 })
+    glass.show(shape => shape == 0)
+    glass.rms_mv[0] - glass.rms_mv[55]
+  })
+
+  expect gaps.reversed().is_sorted() and gaps[0] > 4 * gaps[3]
+}
+
+test "a supply that's given is kept, to a whole millivolt in each step" {
+  expect four_rows(Optics { supply_mv: 3001 }).supply_mv() == 3000
+}
