@@ -3,6 +3,9 @@ import cli
 import io
 import system
 import ./design { Design }
+import ./game { Tally }
+import ./handheld { Handheld }
+import ./presses { Script }
 import ./report
 import ./wiring { Pins, Wiring }
 
@@ -13,9 +16,15 @@ data Options {
 }
 
 type Command =
-  | wire(design: cli.File)  // print the crossing that each shape gets
+  | wire(design: cli.File)                           // print the crossing that each shape gets
+  | play(design: cli.File, presses: cli.File, Play)  // run the game, and report on it
+
+data Play {
+  log: Bool,  // print each catch and miss, with the state's bytes
+}
 
 Options is cli.Cli { command as "COMMAND" }
+Play is cli.Cli
 
 table Trouble | exit_code: u8 {
   refused     | 1
@@ -29,35 +38,65 @@ fn read_text(path: Path) -> Text fails Failure {
   io.read_text(path) catch e { fail Failure { trouble: :bad_input, message: e.unquoted() } }
 }
 
-fn print(text: Str) fails Failure {
-  io.with_stdout(add => add(text)) catch e {
-    fail Failure { trouble: :lost_output, message: "the output is incomplete: {e.text()}" }
-  }
-}
-
 fn load_design(path: Path, pins: Pins?) -> (Design, Wiring) fails Failure {
   text = read_text(path)
-  loaded = design.parse(text) catch e { fail Failure { trouble: :refused, message: "design {e}" } }
-  wires = wiring.assign(loaded.shapes.size, pins else loaded.pins) catch e {
+  plan = design.parse(text) catch e { fail Failure { trouble: :refused, message: "design {e}" } }
+  wires = wiring.assign(plan.shapes.size, pins else plan.pins) catch e {
     fail Failure { trouble: :refused, message: "{e}" }
   }
 
-  (loaded, wires)
+  (plan, wires)
 }
 
-fn run(options: Options) fails Failure {
+fn load_presses(path: Path, plan: Design) -> Script fails Failure {
+  text = read_text(path)
+  presses.parse(text, plan.buttons) catch e {
+    fail Failure { trouble: :refused, message: "presses {e}" }
+  }
+}
+
+fn play(
+  plan: Design,
+  wires: Wiring,
+  script: Script,
+  options: Play,
+  print: fn([u8]) fails io.Error,
+) {
+  var device = Handheld.new(plan, wires), total = Tally {}
+  device.play(plan, script, (number, tick, now) => {
+    total.catches += tick.tally.catches
+    total.misses += tick.tally.misses
+    if options.log and tick.tally != Tally {} {
+      print(report.log_line(number, tick.tally, now.state))
+    }
+  })
+
+  print(report.game_summary(script.last_tick, total, device.state))
+}
+
+fn run(options: Options, print: fn([u8]) fails io.Error) {
   match options.command {
-    :wire(file) => {
-      (loaded, wires) = load_design(file.path(), options.pins)
-      print(report.wiring_chart(loaded.shapes, wires))
+    :wire(design_file) => {
+      (plan, wires) = load_design(design_file.path(), options.pins)
+      print(report.wiring_chart(plan.shapes, wires))
+    }
+    :play(design_file, presses_file, play_options) => {
+      (plan, wires) = load_design(design_file.path(), options.pins)
+      script = load_presses(presses_file.path(), plan)
+      play(plan, wires, script, play_options, print)
     }
   }
 }
 
 fn main() -> u8 {
   options = cli.read<Options>("handheld") catch e { return cli.report(e) }
-  run(options) catch e {
-    return io.report(e.trouble.exit_code, "handheld: {system.unquoted_line(e.message)}")
+  io.with_stdout(print => run(options, print)) catch e {
+    failure = match e {
+      Failure(failure) => failure
+      io.Error(cause) => Failure { trouble: :lost_output, message: cause.unquoted() }
+    }
+
+    return io.report(failure.trouble.exit_code, "handheld: {system.unquoted_line(failure.message)}")
   }
 
   0

@@ -63,3 +63,31 @@ test "a design that's wrong or missing" with scenarios {
     expect run_command("wire juggle --pins 1").exit_code == 2
   })
 }
+
+test "play logs each catch and miss, until the game is over" with scenarios {
+  with_tool(() => {
+    write_file("presses", "50 swap\n150 swap\n900 end")
+    log = [
+      "     80 ms  catch  02 01 00 01 00 00 05 01 01 00 00 00 00 00 00 00\n",
+      "    180 ms  catch  02 02 00 01 00 00 05 00 00 00 00 00 00 00 00 00\n",
+      "    280 ms  miss   01 02 00 01 00 00 05 00 01 00 00 00 00 00 00 00\n",
+      "    380 ms  catch  01 03 00 01 00 00 05 00 00 00 00 00 00 00 00 00\n",
+      "    480 ms  miss   00 03 00 01 00 00 05 00 01 00 00 00 00 00 00 00\n",
+    ].join("")
+    summary = """
+      Game    3 catches and 2 misses in 900 ms: score 3, game over
+      State   00 03 00 01 00 00 05 00 01 00 00 00 00 00 00 00
+
+      """
+    expect run_command("play juggle presses").stdout.starts_with(summary)
+    expect run_command("play juggle presses --log").stdout.starts_with(log + summary)
+  })
+}
+
+test "presses that are wrong" with scenarios {
+  with_tool(() => {
+    write_file("presses", "50 jump")
+    expect run_command("play juggle presses")
+      == refusal(1, "presses line 1: expected one of the design's buttons, but found `jump`")
+  })
+}

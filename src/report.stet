@@ -1,6 +1,9 @@
 // Words what the commands print.
 import unicode
 import ./design { Shape }
+import ./game { Tally }
+import ./presses { tick_ms }
+import ./state { State }
 import ./wiring { Crossing, Wiring }
 
 fn wiring_summary(wires: Wiring) -> Text {
@@ -26,4 +29,27 @@ pub fn wiring_chart(shapes: [Shape], wires: Wiring) -> Text {
   }
 
   "{wiring_summary(wires)}\n\n{unicode.format_table(lines, [])}"
+}
+
+fn hex_bytes(state: State) -> Text { state.bytes.map(byte => byte.hex(2)).join(" ") }
+
+pub fn log_line(tick: Int, tally: Tally, state: State) -> Text {
+  events = "catch ".repeat(tally.catches) + "miss ".repeat(tally.misses)
+  "{"{tick * tick_ms}".pad_start(7)} ms  {events.pad_end(6)} {hex_bytes(state)}\n"
+}
+
+pub fn game_summary(last_tick: Int, total: Tally, state: State) -> Text {
+  catches = total.catches.with_noun("catch", "catches")
+  misses = total.misses.with_noun("miss", "misses")
+  left = if state.is_over() {
+    "game over"
+  } else {
+    "{state.lives().with_noun("life", "lives")} left"
+  }
+
+  """
+    Game    {catches} and {misses} in {last_tick * tick_ms} ms: score {state.score()}, {left}
+    State   {hex_bytes(state)}
+
+    """
 }
