@@ -2,6 +2,7 @@
 import cli
 import io
 import system
+import ./contrast { Meter }
 import ./design { Design }
 import ./game { Tally }
 import ./handheld { Handheld }
@@ -62,8 +63,9 @@ fn play(
   options: Play,
   print: fn([u8]) fails io.Error,
 ) {
-  var device = Handheld.new(plan, wires), total = Tally {}
+  var device = Handheld.new(plan, wires), total = Tally {}, meter = Meter.new(wires.shapes)
   device.play(plan, script, (number, tick, now) => {
+    meter.watch(tick, now.glass)
     total.catches += tick.tally.catches
     total.misses += tick.tally.misses
     if options.log and tick.tally != Tally {} {
@@ -72,6 +74,7 @@ fn play(
   })
 
   print(report.game_summary(script.last_tick, total, device.state))
+  print(report.contrast_report(plan.shapes, device.glass, meter.readings))
 }
 
 fn run(options: Options, print: fn([u8]) fails io.Error) {

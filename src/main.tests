@@ -91,3 +91,26 @@ test "presses that are wrong" with scenarios {
       == refusal(1, "presses line 1: expected one of the design's buttons, but found `jump`")
   })
 }
+
+test "play reports each shape's contrast" with scenarios {
+  with_tool(() => {
+    write_file("juggle", juggle + "\ncrystal 500 1500\nsupply 2000\nlag 0\nrise 20\nfall 20")
+    write_file("presses", "50 swap\n150 swap\n200 end")
+    expected = """
+      Game    2 catches and 0 misses in 200 ms: score 2, 2 lives left
+      State   02 02 00 01 00 01 05 00 00 00 00 00 00 00 00 00
+      Wiring  5 shapes on 2 rows and 3 columns, using 5 pins
+      Scan    1/2 duty and 1/2 bias, from 2000 mV
+      Worst   ball0, with a contrast of 9.00:1
+
+      shape  row  column  lit mV     lit  ghost mV  ghost  contrast  reached  trail ms
+      ball0  R1   C1        1581  100.0%       707  11.0%    9.00:1    93.7%        60
+      ball1  R2   C1        1581  100.0%       707  11.0%    9.00:1    97.2%        40
+      hand0  R1   C2        1581  100.0%       707  11.0%    9.00:1    94.5%        40
+      hand1  R2   C2        1581  100.0%       707  11.0%    9.00:1    97.1%        60
+      over   R1   C3           -       -       707  11.0%         -    11.0%         0
+
+      """
+    expect run_command("play juggle presses") == CommandResult { stdout: expected }
+  })
+}

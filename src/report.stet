@@ -1,7 +1,10 @@
 // Words what the commands print.
 import unicode
+import ./contrast { Reading }
+import ./crystal { Curve }
 import ./design { Shape }
 import ./game { Tally }
+import ./glass { Glass }
 import ./presses { tick_ms }
 import ./state { State }
 import ./wiring { Crossing, Wiring }
@@ -51,5 +54,57 @@ pub fn game_summary(last_tick: Int, total: Tally, state: State) -> Text {
     Game    {catches} and {misses} in {last_tick * tick_ms} ms: score {state.score()}, {left}
     State   {hex_bytes(state)}
 
+    """
+}
+
+fn percent(darkness: Int) -> Text { "{darkness / 100}.{darkness % 100 / 10}%" }
+
+fn ratio_text(hundredths: Int) -> Text { "{hundredths / 100}.{(hundredths % 100).zero_pad(2)}:1" }
+
+// Returns none for a shape that was always lit, or never.
+fn worst_ratio(reading: Reading, curve: Curve) -> Int? {
+  lit = curve.darkness(try reading.weakest_lit_mv)
+  contrast.ratio(lit, curve.darkness(try reading.strongest_unlit_mv))
+}
+
+fn reading_cells(name: Str, crossing: Crossing, reading: Reading, curve: Curve) -> List<Text> {
+  var cells: List<Text> = [name, "R{crossing.row + 1}", "C{crossing.column + 1}"]
+  for voltage in [reading.weakest_lit_mv, reading.strongest_unlit_mv] {
+    cells.push(voltage.map(mv => "{mv}") else "-")
+    cells.push(voltage.map(mv => percent(curve.darkness(mv))) else "-")
+  }
+
+  cells.push(worst_ratio(reading, curve).map(ratio => ratio_text(ratio)) else "-")
+  cells.push(percent(reading.darkest))
+  cells.push("{reading.longest_trail_ticks * tick_ms}")
+  cells
+}
+
+const headings: List<Text> = [
+  "shape", "row", "column", "lit mV", "lit", "ghost mV", "ghost", "contrast", "reached", "trail ms",
+]
+
+pub fn contrast_report(shapes: [Shape], glass: Glass, readings: [Reading]) -> Text {
+  var lines = List<List<Text>>(), worst: (Int, Str)? = none
+  lines.push(headings)
+  for shape, reading in readings {
+    name = shapes[shape].name[..]
+    lines.push(reading_cells(name, glass.wires.crossing(shape), reading, glass.curve))
+    ratio = worst_ratio(reading, glass.curve) else continue
+    if worst is not some((lowest, _)) or ratio < lowest { worst = (ratio, name) }
+  }
+
+  verdict = match worst {
+    some((ratio, name)) => "{name}, with a contrast of {ratio_text(ratio)}"
+    none => "unknown, as no shape was both lit and unlit"
+  }
+
+  alignments = List.filled_by(headings.size, at => if at < 3 { unicode.Align.left } else { :right })
+  """
+    Wiring  {wiring_summary(glass.wires)}
+    Scan    1/{glass.wires.rows} duty and 1/{glass.driver.bias} bias, from {glass.supply_mv()} mV
+    Worst   {verdict}
+
+    {unicode.format_table(lines, alignments)}
     """
 }
