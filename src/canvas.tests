@@ -1,0 +1,44 @@
+// The second block overlaps the first, the third runs off the screen, and the last is beyond it.
+fn blocks() -> Design {
+  design.parse("""
+    screen 16 6
+    pins 4
+    art block
+      fill 0 0  4 0  4 4  0 4
+    shape first block 0 0
+    shape second block 2 0
+    shape third block 13 3
+    shape fourth block 40 40
+    print green block 10 0
+    """)
+}
+
+test "shapes, their shadows and the scenery, in text" {
+  var canvas = Canvas.new(blocks())
+  expect canvas.text() == "          ----\n          ----\n\n"
+  _ = canvas.paint([10_000, 5000, 300, 10_000])
+  expect canvas.text() == "@@@@++    ----\n@@@@++..  ----..\n  ::::..     ...\n"
+}
+
+test "a color is its scenery, dimmed by its shade" {
+  expect color_of(0) == reflector
+  expect color_of(darkest_shade) == Color { red: 18, green: 19, blue: 17 }
+  expect color_of(3 * shades) == ink_color(:red) and color_of(6 * shades) == ink_color(:green)
+}
+
+test "repainting what changed is the same as painting afresh" (frames: List<[Darkness; 4]>) {
+  var canvas = Canvas.new(blocks())
+  for darkness in frames {
+    before = canvas.pixels
+    changed = canvas.paint(darkness)
+    var fresh = Canvas.new(blocks())
+    _ = fresh.paint(darkness)
+    expect canvas.pixels == fresh.pixels
+    for at, pixel in canvas.pixels {
+      (x, y) = (at % 16, at / 16)
+      if pixel != before[at] {
+        expect changed.left <= x < changed.right and changed.top <= y < changed.bottom
+      }
+    }
+  }
+}
