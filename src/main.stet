@@ -2,11 +2,12 @@
 import cli
 import io
 import system
+import ./canvas { Canvas }
 import ./contrast { Meter }
 import ./design { Design }
 import ./game { Tally }
 import ./handheld { Handheld }
-import ./presses { Script }
+import ./presses { Script, tick_ms }
 import ./report
 import ./wiring { Pins, Wiring }
 
@@ -21,11 +22,12 @@ type Command =
   | play(design: cli.File, presses: cli.File, Play)  // run the game, and report on it
 
 data Play {
-  log: Bool,  // print each catch and miss, with the state's bytes
+  log: Bool,          // print each catch and miss, with the state's bytes
+  stills: List<u32>,  // print the screen as it is at this time
 }
 
 Options is cli.Cli { command as "COMMAND" }
-Play is cli.Cli
+Play is cli.Cli { stills as "--still MS" }
 
 table Trouble | exit_code: u8 {
   refused     | 1
@@ -63,6 +65,12 @@ fn play(
   options: Play,
   print: fn([u8]) fails io.Error,
 ) {
+  still_ticks = Set.of(options.stills.map(ms => Int(ms) / tick_ms))
+  if still_ticks.any(tick => tick > script.last_tick) {
+    fail Failure { trouble: :bad_input, message: "a --still is after the end of the run" }
+  }
+
+  var picture = if still_ticks.is_empty() { none } else { some(Canvas.new(plan)) }
   var device = Handheld.new(plan, wires), total = Tally {}, meter = Meter.new(wires.shapes)
   device.play(plan, script, (number, tick, now) => {
     meter.watch(tick, now.glass)
@@ -70,6 +78,11 @@ fn play(
     total.misses += tick.tally.misses
     if options.log and tick.tally != Tally {} {
       print(report.log_line(number, tick.tally, now.state))
+    }
+
+    if edit picture is some(screen) and still_ticks.has(number) {
+      _ = screen.paint(now.glass.darkness)
+      print("At {number * tick_ms} ms\n{screen.text()}")
     }
   })
 

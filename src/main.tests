@@ -114,3 +114,18 @@ test "play reports each shape's contrast" with scenarios {
     expect run_command("play juggle presses") == CommandResult { stdout: expected }
   })
 }
+
+test "stills show the ball fading from one side as it darkens on the other" with scenarios {
+  with_tool(() => {
+    write_file("juggle", juggle + "\ncrystal 800 1500\nsupply 2000\nlag 0\nrise 20\nfall 20")
+    write_file("presses", "200 end")
+    stills = run_command("play juggle presses --still 119 --still 60 --still 80").stdout.lines()
+    expect stills[..9] == [
+      "At 60 ms", "%%", "%%::",
+      "At 80 ms", "==  ++", "%%..  ..",
+      "At 100 ms", "::  ##", "%%..  ::",
+    ]
+    expect run_command("play juggle presses --still 220")
+      == refusal(2, "a --still is after the end of the run")
+  })
+}
