@@ -1,0 +1,23 @@
+import random
+import ./gif_reader { unpack }
+
+data Run { byte: u8, length: u8 }
+
+test "runs of pixels read back, from a packer that's used again" (
+  first: List<Run>,
+  second: List<u8>,
+) {
+  var packer = Packer.new()
+  pixels = first.flat_map(run => List.filled(run.length, run.byte))
+  expect unpack(packer.pack(pixels)) == pixels
+  expect unpack(packer.pack(second)) == second
+}
+
+// In noise nearly every pixel takes a code, so these end on each side of a change in width.
+test "noise reads back, around each width and a full table" {
+  var rng = random.new(1), packer = Packer.new()
+  noise = List.filled_by(9000, _ => u8(rng.below(256)))
+  for (from, to) in [(250, 262), (765, 780), (1800, 1830), (3930, 3980), (9000, 9001)] {
+    for size in from..to { expect unpack(packer.pack(noise[..size])) == noise[..size] }
+  }
+}
