@@ -9,7 +9,7 @@ const darkest_shade = shades - 1
 
 // Tint 0 is the bare reflector, and each ink has three strengths to smooth its edges.
 const ink_strengths = 3
-pub const colors = (1 + 2 * ink_strengths) * shades
+const colors = (1 + 2 * ink_strengths) * shades
 
 pub data Color { red: Int, green: Int, blue: Int }
 
@@ -28,7 +28,7 @@ fn Color.toward(self, other: Color, part: Int, whole: Int) -> Color {
   }
 }
 
-pub fn color_of(pixel: Int) -> Color {
+fn color_of(pixel: Int) -> Color {
   require 0 <= pixel < colors
 
   (tint, shade) = (pixel / shades, pixel % shades)
@@ -42,6 +42,8 @@ pub fn color_of(pixel: Int) -> Color {
   light = crystal.reflectance(Darkness(crystal.black * shade / darkest_shade))
   Color { red: 0, green: 0, blue: 0 }.toward(behind, light, crystal.black)
 }
+
+pub fn palette() -> List<Color> { List.filled_by(colors, pixel => color_of(pixel)) }
 
 // The glass stands above the reflector, so a shape casts a faint shadow down and to the right.
 const shadow_offset = 2

@@ -2,13 +2,10 @@
 import cli
 import io
 import system
-import ./canvas { Canvas }
-import ./contrast { Meter }
 import ./design { Design }
-import ./game { Tally }
-import ./handheld { Handheld }
 import ./presses { Script, tick_ms }
 import ./report
+import ./session { Session }
 import ./wiring { Pins, Wiring }
 
 // Wires a pocket game's liquid-crystal shapes to shared pins, and plays it.
@@ -22,6 +19,7 @@ type Command =
   | play(design: cli.File, presses: cli.File, Play)  // run the game, and report on it
 
 data Play {
+  film: cli.File?,    // save every frame as an animated GIF
   log: Bool,          // print each catch and miss, with the state's bytes
   stills: List<u32>,  // print the screen as it is at this time
 }
@@ -58,36 +56,23 @@ fn load_presses(path: Path, plan: Design) -> Script fails Failure {
   }
 }
 
-fn play(
-  plan: Design,
-  wires: Wiring,
-  script: Script,
-  options: Play,
-  print: fn([u8]) fails io.Error,
-) {
-  still_ticks = Set.of(options.stills.map(ms => Int(ms) / tick_ms))
-  if still_ticks.any(tick => tick > script.last_tick) {
+fn still_ticks(times_ms: [u32], script: Script) -> Set<Int> fails Failure {
+  ticks = times_ms.map(ms => Int(ms) / tick_ms)
+  if ticks.any(tick => tick > script.last_tick) {
     fail Failure { trouble: :bad_input, message: "a --still is after the end of the run" }
   }
 
-  var picture = if still_ticks.is_empty() { none } else { some(Canvas.new(plan)) }
-  var device = Handheld.new(plan, wires), total = Tally {}, meter = Meter.new(wires.shapes)
-  device.play(plan, script, (number, tick, now) => {
-    meter.watch(tick, now.glass)
-    total.catches += tick.tally.catches
-    total.misses += tick.tally.misses
-    if options.log and tick.tally != Tally {} {
-      print(report.log_line(number, tick.tally, now.state))
-    }
+  Set.of(ticks)
+}
 
-    if edit picture is some(screen) and still_ticks.has(number) {
-      _ = screen.paint(now.glass.darkness)
-      print("At {number * tick_ms} ms\n{screen.text()}")
+fn save_film(game: Session, path: Path, inputs: [Path], print: fn([u8]) fails io.Error) {
+  for input in inputs {
+    if io.is_same_file(path, input) {
+      fail Failure { trouble: :bad_input, message: "--film would overwrite an input" }
     }
-  })
+  }
 
-  print(report.game_summary(script.last_tick, total, device.state))
-  print(report.contrast_report(plan.shapes, device.glass, meter.readings))
+  io.save_with(path, record => game.play(print, record))
 }
 
 fn run(options: Options, print: fn([u8]) fails io.Error) {
@@ -96,10 +81,22 @@ fn run(options: Options, print: fn([u8]) fails io.Error) {
       (plan, wires) = load_design(design_file.path(), options.pins)
       print(report.wiring_chart(plan.shapes, wires))
     }
-    :play(design_file, presses_file, play_options) => {
+    :play(design_file, presses_file, play) => {
       (plan, wires) = load_design(design_file.path(), options.pins)
       script = load_presses(presses_file.path(), plan)
-      play(plan, wires, script, play_options, print)
+      game = Session {
+        plan,
+        wires,
+        has_log: play.log,
+        still_ticks: still_ticks(play.stills, script),
+        script,
+        has_film: play.film is not none,
+      }
+
+      match play.film {
+        some(film) => save_film(game, film.path(), [design_file.path(), presses_file.path()], print)
+        none => game.play(print, _ => {})
+      }
     }
   }
 }

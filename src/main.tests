@@ -1,5 +1,6 @@
 // These tests run the real main on a simulated machine.
-import server/scenarios { CommandResult, run_command, write_file }
+import server/scenarios { CommandResult, read_file, read_file_bytes, run_command, write_file }
+import ./gif_reader
 
 // A ball comes to the left and the right hand in turn, every 100 ms.
 const juggle = """
@@ -127,5 +128,32 @@ test "stills show the ball fading from one side as it darkens on the other" with
     ]
     expect run_command("play juggle presses --still 220")
       == refusal(2, "a --still is after the end of the run")
+  })
+}
+
+test "the film has each tick's shades" with scenarios {
+  with_tool(() => {
+    write_file("juggle", juggle + "\ncrystal 800 1500\nsupply 2000\nlag 0\nrise 20\nfall 20")
+    write_file("presses", "100 end")
+    without_film = run_command("play juggle presses --still 60")
+    expect run_command("play juggle presses --still 60 --film out.gif") == without_film
+    frames = gif_reader.frames(read_file_bytes("out.gif") else panic("the film was saved"))
+
+    // These are the two places of the ball, in 35ths of black.
+    expect frames.map(frame => frame.pixels[0]) == [18, 26, 31, 33, 16, 8]
+    expect frames.map(frame => frame.pixels[4]) == [0, 0, 0, 0, 18, 26]
+    expect frames.all(frame => frame.delay_cs == 2)
+  })
+}
+
+test "a film that can't be saved" with scenarios {
+  with_tool(() => {
+    write_file("presses", "100 end")
+    input = each("juggle", "./presses")
+    expect run_command("play juggle presses --film {input}")
+      == refusal(2, "--film would overwrite an input")
+    expect read_file("juggle") == juggle and read_file("presses") == "100 end"
+    expect run_command("play juggle presses --film no/out.gif")
+      == refusal(3, "no/out.gif: no such file or folder")
   })
 }
