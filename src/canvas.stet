@@ -39,7 +39,7 @@ fn color_of(pixel: Int) -> Color {
     reflector.toward(ink_color(ink), (tint - 1) % ink_strengths + 1, ink_strengths)
   }
 
-  light = crystal.reflectance(Darkness(crystal.black * shade / darkest_shade))
+  light = crystal.reflectance(u16(crystal.black * shade / darkest_shade))
   Color { red: 0, green: 0, blue: 0 }.toward(behind, light, crystal.black)
 }
 

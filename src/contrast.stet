@@ -6,6 +6,9 @@ import ./handheld { Tick }
 // A shape that's switched off leaves a trail until it's within this of its ghost's darkness.
 const trail_margin = 1000
 
+// The longest run has fewer than 2^28 ticks, so counting them never wraps.
+type Ticks = u32
+
 pub data Reading {
   weakest_lit_mv: Int? = none,      // none if it was never lit
   strongest_unlit_mv: Int? = none,  // none if it was always lit
@@ -13,14 +16,33 @@ pub data Reading {
   longest_trail_ticks: Int = 0,
 }
 
-pub type Meter { pub readonly readings: List<Reading>, trail_ticks: List<Int>, has_begun: Bool }
+// Each part of the readings has a list of its own, so that a tick updates many shapes at once.
+pub type Meter {
+  weakest_lit_mv: List<Int?>,
+  strongest_unlit_mv: List<Int?>,
+  darkest: List<Darkness>,
+  trail_ticks: List<Ticks>,
+  longest_trail_ticks: List<Ticks>,
+  has_begun: Bool = false,
+}
 
 pub fn Meter.new(shapes: Size) -> Meter {
   Meter {
-    readings: List.filled(shapes, Reading {}),
+    weakest_lit_mv: List.filled(shapes, none),
+    strongest_unlit_mv: List.filled(shapes, none),
+    darkest: List.filled(shapes, 0),
     trail_ticks: List.filled(shapes, 0),
-    has_begun: false,
+    longest_trail_ticks: List.filled(shapes, 0),
   }
+}
+
+pub fn Meter.readings(self) -> List<Reading> {
+  List.filled_by(@darkest.size, shape => Reading {
+    weakest_lit_mv: @weakest_lit_mv[shape],
+    strongest_unlit_mv: @strongest_unlit_mv[shape],
+    darkest: @darkest[shape],
+    longest_trail_ticks: @longest_trail_ticks[shape],
+  })
 }
 
 pub fn Meter.watch(edit self, tick: Tick, glass: Glass) {
@@ -28,27 +50,34 @@ pub fn Meter.watch(edit self, tick: Tick, glass: Glass) {
   @has_begun = true
 
   // The tick before the crystals came to rest had them at their targets, which ended any trail.
-  if tick.has_moved_crystals { @read_darkness(glass) }
+  if not tick.has_moved_crystals { return }
+  keep_greatest(edit @darkest, glass.darkness)
+  count_trails(edit @trail_ticks, glass.lit, glass.darkness, glass.targets)
+  keep_greatest(edit @longest_trail_ticks, @trail_ticks)
 }
 
 fn Meter.read_voltages(edit self, glass: Glass) {
   for shape, rms_mv in glass.rms_mv {
-    edit reading = @readings[shape]
     if glass.lit[shape] {
-      reading.weakest_lit_mv = min(rms_mv, reading.weakest_lit_mv else rms_mv)
+      @weakest_lit_mv[shape] = min(rms_mv, @weakest_lit_mv[shape] else rms_mv)
     } else {
-      reading.strongest_unlit_mv = max(rms_mv, reading.strongest_unlit_mv else rms_mv)
+      @strongest_unlit_mv[shape] = max(rms_mv, @strongest_unlit_mv[shape] else rms_mv)
     }
   }
 }
 
-fn Meter.read_darkness(edit self, glass: Glass) {
-  for shape, darkness in glass.darkness {
-    is_trailing = not glass.lit[shape] and darkness - glass.targets[shape] > trail_margin
-    @trail_ticks[shape] = if is_trailing { @trail_ticks[shape] + 1 } else { 0 }
-    edit reading = @readings[shape]
-    reading.darkest = max(reading.darkest, darkness)
-    reading.longest_trail_ticks = max(reading.longest_trail_ticks, @trail_ticks[shape])
+simd fn keep_greatest<T: Ordered + Plain>(edit greatest: [T], latest: [T]) {
+  require latest.size == greatest.size
+
+  for shape, value in latest { greatest[shape] = max(greatest[shape], value) }
+}
+
+simd fn count_trails(edit ticks: [Ticks], lit: [Bool], darkness: [Darkness], targets: [Darkness]) {
+  require lit.size == ticks.size, darkness.size == ticks.size, targets.size == ticks.size
+
+  for shape, is_lit in lit {
+    is_trailing = (not is_lit) & (darkness[shape] > targets[shape] + trail_margin)
+    ticks[shape] = if is_trailing { ticks[shape] +% 1 } else { 0 }
   }
 }
 

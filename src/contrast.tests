@@ -30,7 +30,7 @@ fn measure(presses_text: Str) -> List<Reading> {
     meter.watch(tick, now.glass)
   })
 
-  meter.readings
+  meter.readings()
 }
 
 test "a shape that's lit for two ticks gets to 75%, and trails through 37% and 18%" {

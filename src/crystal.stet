@@ -3,7 +3,7 @@ import ./presses { tick_ms }
 
 // Darkness is in hundredths of a percent.
 pub const black = 10_000
-pub type Darkness = Int where 0 <= it <= black
+pub type Darkness = u16 where it <= black
 
 // The crystal is clear up to its threshold, and black from its saturation on.
 pub data Curve { threshold_mv: u16, saturation_mv: u16 } where threshold_mv < saturation_mv
@@ -15,16 +15,16 @@ pub fn Curve.darkness(self, rms_mv: Int) -> Darkness {
   if rms_mv <= @threshold_mv { return 0 }
   if rms_mv >= @saturation_mv { return black }
   (above, span) = (rms_mv - @threshold_mv, Int(@saturation_mv - @threshold_mv))
-  black * above * above * (3 * span - 2 * above) / (span * span * span)
+  u16(black * above * above * (3 * span - 2 * above) / (span * span * span))
 }
 
 // The part of its way that a crystal goes in one tick, out of `whole_way`.
 const whole_way = 65_536
-pub type Speed = Int where 1 <= it <= whole_way
+pub type Speed = u32 where 1 <= it <= whole_way
 
 // Returns the speed of a first-order response with this time constant. With 0, it's instant.
 pub fn speed(time_constant_ms: u16) -> Speed {
-  whole_way * tick_ms / (tick_ms + Int(time_constant_ms))
+  u32(whole_way * tick_ms / (tick_ms + Int(time_constant_ms)))
 }
 
 // Returns the darkness one tick later. A step is rounded up, or the crystal would never arrive.
@@ -33,12 +33,10 @@ pub inline fn approach(now: Darkness, target: Darkness, rise: Speed, fall: Speed
   claim if now > target { target <= result < now }
   claim if now == target { result == now }
 
-  if now < target {
-    now + ((target - now) * rise + whole_way - 1) / whole_way
-  } else {
-    now - ((now - target) * fall + whole_way - 1) / whole_way
-  }
+  gap = u32(max(now, target) - min(now, target))
+  step = u16((gap * (if now < target { rise } else { fall }) + whole_way - 1) / whole_way)
+  u16(if now < target { i32(now) + i32(step) } else { i32(now) - i32(step) })
 }
 
 // Returns the light that comes back, in hundredths of a percent. Even black returns a tenth of it.
-pub fn reflectance(darkness: Darkness) -> Int { black - darkness * 9 / 10 }
+pub fn reflectance(darkness: Darkness) -> Int { black - Int(darkness) * 9 / 10 }

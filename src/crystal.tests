@@ -22,7 +22,7 @@ test "a time constant of one tick goes half of the way in each" {
 }
 
 test "about 1/e is left after one time constant" {
-  var darkness = black
+  var darkness: Darkness = black
   for _ in 0..2000 / tick_ms { darkness = approach(darkness, 0, speed(0), speed(2000)) }
   expect 3640 <= darkness <= 3720
 }

@@ -100,9 +100,9 @@ simd fn approach_all(
 ) -> Bool {
   require targets.size == darkness.size
 
-  var moving = 0
+  var moving = u16(0)
   for shape, target in targets {
-    moving |= Int(darkness[shape] ^ target)
+    moving |= darkness[shape] ^ target
     darkness[shape] = crystal.approach(darkness[shape], target, rise, fall)
   }
 

@@ -45,5 +45,5 @@ pub fn Session.play<E>(self, print: fn([u8]) fails E, record: fn([u8]) fails E) 
 
   if edit movie is some(film) { record(film.finish()) }
   print(report.game_summary(@script.last_tick, total, device.state))
-  print(report.contrast_report(@plan.shapes, device.glass, meter.readings))
+  print(report.contrast_report(@plan.shapes, device.glass, meter.readings()))
 }
