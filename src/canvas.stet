@@ -6,10 +6,14 @@ import ./design { Design, Ink }
 
 const shades = 36
 const darkest_shade = shades - 1
+type Shade = u8 where it <= darkest_shade
 
 // Tint 0 is the bare reflector, and each ink has three strengths to smooth its edges.
 const ink_strengths = 3
 const colors = (1 + 2 * ink_strengths) * shades
+
+// A pixel of any tint, with no shade.
+type Unshaded = u8 where it <= colors - shades
 
 pub data Color { red: Int, green: Int, blue: Int }
 
@@ -51,7 +55,8 @@ const shadow_faintness = 5
 const full_weight = art.full_coverage * shadow_faintness
 
 // Each weight says how much of its shape's shade a pixel takes, out of `full_weight`.
-data Layer { area: Area, weights: List<u8>, shade: u8 = 0 }
+type Weight = u8 where it <= full_weight
+data Layer { area: Area, weights: List<Weight>, shade: Shade = 0 }
 
 fn Layer.new(sprite: Sprite, screen: Area) -> Layer {
   own = sprite.area
@@ -61,7 +66,7 @@ fn Layer.new(sprite: Sprite, screen: Area) -> Layer {
     bottom: own.bottom + shadow_offset,
   }.overlap(screen)
 
-  var weights = List.filled(area.width() * area.height(), u8(0))
+  var weights = List.filled(area.width() * area.height(), Weight(0))
   for y in own.top..own.bottom {
     for x in own.left..own.right {
       covered = sprite.coverage[own.index(x, y)]
@@ -79,14 +84,14 @@ fn Layer.new(sprite: Sprite, screen: Area) -> Layer {
 pub type Canvas {
   pub readonly screen: Area,
   pub readonly pixels: List<u8>,
-  scenery: List<u8>,
+  scenery: List<Unshaded>,
   layers: List<Layer>,
 }
 
 // Every shape starts clear.
 pub fn Canvas.new(plan: Design) -> Canvas {
   screen = plan.screen
-  var scenery = List.filled(screen.width() * screen.height(), u8(0))
+  var scenery = List.filled(screen.width() * screen.height(), Unshaded(0))
   for print in plan.prints {
     sprite = print.figure.sprite(screen)
     for y in sprite.area.top..sprite.area.bottom {
@@ -101,7 +106,7 @@ pub fn Canvas.new(plan: Design) -> Canvas {
   }
 
   layers = plan.shapes.map(shape => Layer.new(shape.figure.sprite(screen), screen))
-  Canvas { screen, pixels: scenery, scenery, layers }
+  Canvas { screen, pixels: scenery.map(pixel => u8(pixel)), scenery, layers }
 }
 
 // Paints each shape as dark as its crystal, and returns an area that holds all that has changed.
@@ -132,7 +137,7 @@ pub fn Canvas.paint(edit self, darkness: [Darkness]) -> Area {
 }
 
 // Where shapes overlap, the darkest one shows.
-simd fn darken(edit pixels: [u8], scenery: [u8], weights: [u8], shade: u8) {
+simd fn darken(edit pixels: [u8], scenery: [Unshaded], weights: [Weight], shade: Shade) {
   require scenery.size == pixels.size, weights.size == pixels.size
 
   for at, weight in weights {

@@ -38,7 +38,7 @@ pub fn Film.new(screen: Area, palette: [Color]) -> Film {
     screen,
     shown: List.filled(screen.width() * screen.height(), unchanged),
     changes: [],
-    packer: Packer.new(),
+    packer: Packer.new(unchanged),
     held_frame: [],
     held_cs: 0,
     ready: header,

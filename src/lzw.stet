@@ -13,19 +13,31 @@ pub type Packer {
   longer: List<u16>,
   // The slots of `longer` that are in use, so that it needn't be swept to be cleared.
   used: List<u32>,
+  // Most of a frame is long runs of one byte. These are the codes for 1, 2, 3… of it.
+  filler: u8,
+  run_codes: List<u16>,
 }
 
-pub fn Packer.new() -> Packer {
-  Packer { longer: List.filled(256 * code_limit, u16(0)), used: [] }
+pub fn Packer.new(filler: u8) -> Packer {
+  Packer { longer: List.filled(256 * code_limit, u16(0)), used: [], filler, run_codes: [filler] }
 }
 
 fn Packer.forget(edit self) {
   for slot in @used { @longer[slot] = 0 }
   @used.clear()
+  @run_codes.truncate(1)
 }
 
 // A code is just wide enough for the newest one.
 fn Packer.code_width(self) -> Int { u64(first_code + @used.size - 1).bit_width() }
+
+simd fn run_length(pixels: [u8], byte: u8) -> Size {
+  for at, pixel in pixels {
+    if pixel != byte { return at }
+  }
+
+  pixels.size
+}
 
 pub fn Packer.pack(edit self, pixels: [u8]) -> List<u8> {
   @forget()
@@ -33,7 +45,14 @@ pub fn Packer.pack(edit self, pixels: [u8]) -> List<u8> {
   out.put(clear_code, @code_width())
   while at < pixels.size {
     var code = Int(pixels[at])
-    at += 1
+    if code == @filler {
+      run = run_length(pixels[at..].first_items(@run_codes.size), @filler)
+      code = @run_codes[run - 1]
+      at += run
+    } else {
+      at += 1
+    }
+
     while at < pixels.size {
       next = @longer[Int(pixels[at]) * code_limit + code]
       if next == 0 { break }
@@ -48,8 +67,10 @@ pub fn Packer.pack(edit self, pixels: [u8]) -> List<u8> {
     } else {
       // The reader counts a new code after the last string too, which may widen the end code.
       slot = if at < pixels.size { Int(pixels[at]) * code_limit + code } else { 0 }
-      @longer[slot] = u16(first_code + @used.size)
+      new_code = u16(first_code + @used.size)
+      @longer[slot] = new_code
       @used.push(u32(slot))
+      if pixels.get(at) == @filler and @run_codes.last() == u16(code) { @run_codes.push(new_code) }
     }
   }
 
