@@ -43,28 +43,53 @@ fn Driver.slot_energy(self, row_level: Int, before: Int, after: Int) -> Int {
   @lag * early * early + (slot_parts - @lag) * late * late
 }
 
-// Scans one column for a tick, and sets each row's energy: the sum of its squared voltage over
-// time.
-//
-// Every row but the selected one is at 0, so they all get the same from a slot. That's added up
-// once for the column, and each row corrects it for its own slot, which saves a pass for each row.
+// Scans one column for a tick, and sets each row's energy: its squared voltage, summed over time.
 pub fn Driver.scan(self, lit: [Bool], edit energies: [Int]) {
   require lit.size == @rows, energies.size == @rows
 
-  energies.fill(0)
-  var unselected_total = 0
-  for sweep in Sweep.all {
-    var before = 0
-    for row, is_lit in lit {
-      after = column_level(is_lit, sweep)
-      unselected = @slot_energy(0, before, after)
-      unselected_total += unselected
-      energies[row] += @slot_energy(@selected_row_level(sweep), before, after) - unselected
-      before = after
-    }
+  // One level divides every lit shape from every unlit one, whatever the rest of the picture is.
+  claim every row in 0..@rows {
+    if lit[row] { energies[row] > @dividing_energy() } else { energies[row] < @dividing_energy() }
   }
 
-  for edit energy in energies { energy += unselected_total }
+  energies.fill(0)
+  unselected = @sweep(:positive, lit, edit energies) + @sweep(:negative, lit, edit energies)
+  for edit energy in energies { energy += unselected }
+}
+
+spec fn Driver.dividing_energy(self) -> Int {
+  2 * (slot_parts * @rows - @lag + @selection_energy())
+}
+
+// What selecting a row would add to its slot, if the column stayed at 0.
+spec fn Driver.selection_energy(self) -> Int { slot_parts * (@bias - 1) * (@bias - 1) }
+
+// Every row but the selected one is at 0, so they all get the same from a slot. This returns the
+// total of that, and adds to each row only the difference that its own slot makes.
+fn Driver.sweep(self, sweep: Sweep, lit: [Bool], edit energies: [Int]) -> Int {
+  require lit.size == @rows, energies.size == @rows
+  claim result == slot_parts * @rows - @lag
+  claim every row in 0..@rows { @is_own_slot(lit[row], energies[row] - old energies[row]) }
+
+  var unselected_total = 0, before = 0
+  for row, is_lit in lit {
+    invariant if row == 0 { before == 0 } else { before == 1 or before == -1 }
+    invariant unselected_total == if row == 0 { 0 } else { slot_parts * row - @lag }
+    invariant every done in 0..row { @is_own_slot(lit[done], energies[done] - old energies[done]) }
+    invariant every later in row..@rows { energies[later] == old energies[later] }
+
+    after = column_level(is_lit, sweep)
+    unselected = @slot_energy(0, before, after)
+    unselected_total += unselected
+    energies[row] += @slot_energy(@selected_row_level(sweep), before, after) - unselected
+    before = after
+  }
+
+  unselected_total
+}
+
+spec fn Driver.is_own_slot(self, is_lit: Bool, added: Int) -> Bool {
+  if is_lit { added > @selection_energy() } else { added < @selection_energy() }
 }
 
 // Returns the steady voltage that has the same energy, its root mean square, for a step of
