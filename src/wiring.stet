@@ -13,7 +13,7 @@ pub data TooManyShapes { shapes: Size, pins: Pins }
 
 pub TooManyShapes is Shown {
   fn text(self) -> Text {
-    "{@shapes} shapes are too many for {@pins} pins, whose wires cross at most "
+    "{@shapes.with_commas()} shapes are too many for {@pins.with_commas()} pins, whose wires cross at most "
       + capacity(@pins).with_noun("time", "times")
   }
 }

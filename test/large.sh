@@ -1,0 +1,31 @@
+#!/bin/sh
+# Runs the built program, $PROGRAM, on the longest run and on a very large design.
+set -eu
+examples=$(dirname "$0")/../examples
+
+# The latest time that a press can have is 49 days in.
+echo '4294967295 end' > longest
+"$PROGRAM" play "$examples/drip.design" longest > out
+grep -q '3 misses in 4294967280 ms' out
+
+# A quarter of a million shapes fill every crossing of 1,000 pins.
+awk 'BEGIN {
+  print "screen 2000 2000\npins 1000\npace 5\ncell a\nmove beat || a roll 256\nart dot\nline 3 0 0"
+  for (i = 0; i < 250000; i++)
+    print "shape s" i, "dot", i % 500 * 4 + 2, int(i / 500) * 4 + 2, "| a has", i % 7
+}' > crowded
+echo '500 end' > brief
+"$PROGRAM" play crowded brief --film crowded.gif > out
+grep -q '250,000 shapes on 500 rows and 500 columns' out
+[ "$(head -c 6 crowded.gif)" = GIF89a ]
+
+# The chart names each of them once.
+"$PROGRAM" wire crowded | tr -s ' ' '\n' | grep '^s[0-9]' > names
+[ "$(wc -l < names)" -eq 250000 ]
+[ "$(sort -u names | wc -l)" -eq 250000 ]
+
+echo 'shape extra dot 0 0' >> crowded
+code=0
+"$PROGRAM" wire crowded 2> err || code=$?
+[ "$code" = 1 ]
+grep -q '250,001 shapes are too many for 1,000 pins' err
