@@ -13,3 +13,14 @@
 5. The game's whole state is sixteen bytes.
 6. The scan drives every lit shape harder than any unlit one, and leaves no net voltage on a crystal.
 7. A crystal only moves toward the shade that its voltage calls for, and gets there in the end.
+
+## Other rules that a user would notice
+- Shapes fill each column from the top, in the order of the design, so that order decides which shape leaks into which.
+- The bias is 1 over 1 + the square root of the rows, to the nearest. A `supply` is rounded down to a multiple of that divisor.
+- A time counts as the 20 ms tick that holds it, and a run includes the tick of its `end`.
+- In a tick, the presses come first and then the beat, so a press on the beat's own tick is in time. The picture follows both.
+- Cells wrap around at 256, and the score at 10,000. A `pace` that a move sets to 0 acts as 1.
+- The last life ends the game at once, even partway through a move. The glass is still scanned until the run ends.
+- Shapes may overlap, and the darkest shows. Whatever is off the screen isn't drawn, but still takes a crossing.
+- Frames have 36 shades, and the film loops. It has to go to a file that isn't one of the inputs.
+- A number outside its range is refused, with the range in the message. Pins, millivolts and time constants go up to 65,535, sizes and coordinates to 32,767, pens and digit heights to 255, and the time of a press to 2^32 - 1 ms.
