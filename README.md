@@ -86,7 +86,7 @@ The presses are a line each, in order, such as `1500 swap` for a press at 1500 m
 
 - No two shapes get the same crossing, and the rows and columns fit the pins.
 - A number of shapes is refused exactly when no split of the pins has enough crossings. Otherwise it gets the fewest rows that will do.
-- Each tick leaves the same sixteen bytes, catches and misses as it would with no screen at all, so a ghost can't cost a life.
+- Each tick leaves the same sixteen bytes, catches and misses as it would with no screen at all, so a ghost can't cost a life. The loop that hands each tick its presses is only tested.
 - A tick takes one life for each miss that it reports, and never gives one. It has no miss unless the beat or a button that was pressed has a move with `miss`. With no lives left, the state never changes.
 - Scanning a column gives every lit shape more squared voltage than any unlit one, in any picture.
 - A crystal's step moves it toward its target unless it's there, and never past it.
