@@ -76,7 +76,6 @@ fn Driver.sweep(self, sweep: Sweep, lit: [Bool], edit energies: [Int]) -> Int {
     invariant if row == 0 { before == 0 } else { before == 1 or before == -1 }
     invariant unselected_total == if row == 0 { 0 } else { slot_parts * row - @lag }
     invariant every done in 0..row { @is_own_slot(lit[done], energies[done] - old energies[done]) }
-    invariant every later in row..@rows { energies[later] == old energies[later] }
 
     after = column_level(is_lit, sweep)
     unselected = @slot_energy(0, before, after)

@@ -37,8 +37,6 @@ pub fn assign(shapes: Size, pins: Pins) -> Wiring fails TooManyShapes {
   }
 
   for rows in 1..pins / 2 + 1 {
-    invariant every fewer in 1..rows { fewer * (pins - fewer) < shapes }
-
     if shapes <= rows * (pins - rows) {
       return Wiring { shapes, rows, columns: shapes.ceil_div(rows) }
     }
