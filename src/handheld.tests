@@ -33,6 +33,40 @@ test "a game goes the same way on any glass" (optics: Optics, pins: DripPins, ta
   expect history(drip(optics), pins, script) == history(drip(Optics {}), 18, script)
 }
 
+// Each press shifts a bit into `heard`, so the cell spells out the presses in order.
+fn listener() -> Design {
+  design.parse("""
+    screen 1 1
+    pins 2
+    button zero
+    button one
+    cell heard 1
+    move zero || heard <<= 1
+    move one  || heard <<= 1, heard or= 1
+    """)
+}
+
+test "a tick gets all of its presses, in order, even if it's the first or the last" {
+  plan = listener()
+  script =
+    presses.parse("0 one\n0 zero\n19 zero\n40 one\n60 one\n60 one\n61 zero\n61 end", plan.buttons)
+  expect history(plan, 2, script).map(((now, _)) => now.bytes[state.first_free_cell])
+    == [0b1100, 0b1100, 0b1_1001, 0b1100_1110]
+}
+
+test "a run is the game alone, given each tick's own presses" (taps: List<Tap>) {
+  plan = each(listener(), drip(Optics {}))
+  script = script_of(taps, 200)
+  var alone = plan.start, expected = List<(State, Tally)>()
+  for number in 0..200 {
+    pressed = script.presses.filter(press => press.tick == number)
+    tally = game.tick(edit alone, plan.moves, pressed.map(press => press.button))
+    expected.push((alone, tally))
+  }
+
+  expect history(plan, 18, script) == expected
+}
+
 // The hand leaves place 1 as the ball lands at `landing`, and the glass takes a second to show it.
 fn dodge(landing: Int) -> (Tally, List<Int>) {
   plan = design.parse("""
