@@ -54,3 +54,67 @@ test "trails don't add up, and the longest is kept" {
 test "a run in which nothing happens is still measured" {
   expect measure("0 end")[1] == Reading { weakest_lit_mv: 1581, darkest: 5000 }
 }
+
+// Shape N is lit by bit N of a cell, and button N sets the cell to picture N. The columns lag, so a
+// shape's voltage depends on the one above it.
+fn slideshow(pictures: [u8], rise_ms: u8, fall_ms: u8) -> design.Design {
+  var text = "screen 1 1\npins 6\nlag 30\nrise {rise_ms}\nfall {fall_ms}\ncell on\nart nothing\n"
+  for bit in 0..8 { text.add("shape s{bit} nothing 0 0 | on has {bit}\n") }
+  for at, picture in pictures { text.add("button b{at}\nmove b{at} || on = {picture}\n") }
+  design.parse(text)
+}
+
+data Slide { picture: u8, ticks: Int where 1 <= it <= 40 }
+type Slides = List<Slide> where it.size <= 8
+
+// Returns the meter's readings, and the glass as it was after each tick.
+fn watch_slides(slides: [Slide], rise_ms: u8, fall_ms: u8) -> (List<Reading>, List<Glass>) {
+  plan = slideshow(slides.map(slide => slide.picture), rise_ms, fall_ms)
+  var text = "", ms = 0
+  for at, slide in slides {
+    text.add("{ms} b{at}\n")
+    ms += slide.ticks * presses.tick_ms
+  }
+
+  var device = Handheld.new(plan, wiring.assign(8, 6)), meter = Meter.new(8), seen = List<Glass>()
+  device.play(plan, presses.parse("{text}{ms} end", plan.buttons), (_, tick, now) => {
+    meter.watch(tick, now.glass)
+    seen.push(now.glass)
+  })
+
+  (meter.readings(), seen)
+}
+
+test "the weakest lit voltage and the strongest unlit one are kept, whenever they come" {
+  pictures = each([0b11, 0b10, 0b01, 0b00], [0b10, 0b11, 0b00, 0b01])
+  (readings, seen) =
+    watch_slides(pictures.map(picture => Slide { picture: u8(picture), ticks: 1 }), 0, 0)
+  expect Set.of(seen.map(glass => glass.rms_mv[1])) == Set.of([775, 1277, 1734, 2009])
+  expect (readings[1].weakest_lit_mv, readings[1].strongest_unlit_mv) == (1734, 1277)
+}
+
+// The plain version keeps every tick, and reads them as README.md words the report.
+fn plain_reading(seen: [Glass], shape: Size) -> Reading {
+  trails = seen.split_where(glass => {
+    glass.lit[shape] or Int(glass.darkness[shape]) - glass.targets[shape] <= 1000
+  })
+
+  Reading {
+    weakest_lit_mv: seen.filter(glass => glass.lit[shape]).map(glass => glass.rms_mv[shape]).min(),
+    strongest_unlit_mv: seen
+      .filter(glass => not glass.lit[shape])
+      .map(glass => glass.rms_mv[shape])
+      .max(),
+    darkest: seen.map(glass => glass.darkness[shape]).max() else 0,
+    longest_trail_ticks: trails.map(trail => trail.size).max() else 0,
+  }
+}
+
+test "the readings match a plain version that keeps every tick" (
+  slides: Slides,
+  rise_ms: u8,
+  fall_ms: u8,
+) {
+  (readings, seen) = watch_slides(slides, rise_ms, fall_ms)
+  expect readings == List.filled_by(8, shape => plain_reading(seen, shape))
+}
