@@ -76,3 +76,17 @@ test "no other bias separates lit from unlit better" {
 test "the step is in range for any rows and crystal" (rows: Rows, middle_mv: u16) {
   expect Driver.new(rows, 0).step_around(middle_mv) <= middle_mv
 }
+
+// The driver finds it from two voltages that are right to 1 part in 65,536.
+test "the trimmed step is the nearest whole millivolt to the exact one, on any number of rows" {
+  middle_mv = each(1, 1500, 30_000)
+  for rows in 1..=32_767 {
+    driver = Driver.new(rows, 0)
+    in_steps = [driver.bias, driver.bias - 2].map(
+      level => (F64(level * level + rows - 1) / F64(rows)).sqrt()
+    )
+    exact_step = 2.0 * F64(middle_mv) / (in_steps[0] + in_steps[1])
+    expect (F64(driver.step_around(u16(middle_mv))) - exact_step).abs()
+      <= 0.5 + exact_step / 65_536.0
+  }
+}

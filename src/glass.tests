@@ -40,3 +40,20 @@ test "more rows give less contrast" {
 test "a supply that's given is kept, to a whole millivolt in each step" {
   expect four_rows(Optics { supply_mv: 3001 }).supply_mv() == 3000
 }
+
+// Each is 3000 mV over the sum of a lit and an unlit shape's RMS in steps, rounded, times the bias.
+test "with no supply given, it's trimmed to suit the crystal" {
+  supplies =
+    [57, 30, 22, 18, 15].map(pins => Glass.new(wiring.assign(56, pins), Optics {}).supply_mv())
+  expect supplies == [3000, 2622, 3087, 3294, 4044]
+}
+
+test "a trimmed supply puts lit and unlit shapes either side of the curve's middle" (curve: Curve) {
+  rows = each(1, 2, 3, 4, 7, 12, 40)
+  var glass = Glass.new(wiring.assign(rows * (rows + 1), 2 * rows + 1), Optics { curve, lag: 0 })
+  glass.show(shape => shape == 0)
+
+  // The step is a whole millivolt, and the middle and both voltages are rounded too.
+  error_mv = glass.rms_mv[0] + glass.rms_mv[1] - curve.threshold_mv - curve.saturation_mv
+  expect glass.wires.rows == rows and -4 <= error_mv <= 4
+}
