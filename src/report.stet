@@ -84,18 +84,35 @@ const headings: List<Text> = [
   "shape", "row", "column", "lit mV", "lit", "ghost mV", "ghost", "contrast", "reached", "trail ms",
 ]
 
-pub fn contrast_report(shapes: [Shape], glass: Glass, readings: [Reading]) -> Text {
-  var lines = List<List<Text>>(), worst: (Int, Str)? = none
-  lines.push(headings)
-  for shape, reading in readings {
-    name = shapes[shape].name[..]
-    lines.push(reading_cells(name, glass.wires.crossing(shape), reading, glass.curve))
-    ratio = worst_ratio(reading, glass.curve) else continue
-    if worst is not some((lowest, _)) or ratio < lowest { worst = (ratio, name) }
+// Returns the first shape that has the lowest ratio, and that ratio.
+fn worst_shape(ratios: [Int?]) -> (Size, Int)? {
+  claim (result is none) == ratios.all(ratio => ratio is none)
+  claim if result is some((worst, lowest)) {
+    worst < ratios.size and ratios[worst] == lowest and every shape, known in ratios {
+      if known is some(ratio) {
+        if shape < worst { lowest < ratio } else { lowest <= ratio }
+      }
+    }
   }
 
-  verdict = match worst {
-    some((ratio, name)) => "{name}, with a contrast of {ratio_text(ratio)}"
+  var worst: (Size, Int)? = none
+  for shape, known in ratios {
+    ratio = known else continue
+    if worst is not some((_, lowest)) or ratio < lowest { worst = (shape, ratio) }
+  }
+
+  worst
+}
+
+pub fn contrast_report(shapes: [Shape], glass: Glass, readings: [Reading]) -> Text {
+  var lines = List<List<Text>>()
+  lines.push(headings)
+  for shape, reading in readings {
+    lines.push(reading_cells(shapes[shape].name, glass.wires.crossing(shape), reading, glass.curve))
+  }
+
+  verdict = match worst_shape(readings.map(reading => worst_ratio(reading, glass.curve))) {
+    some((shape, ratio)) => "{shapes[shape].name}, with a contrast of {ratio_text(ratio)}"
     none => "unknown, as no shape was both lit and unlit"
   }
 

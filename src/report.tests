@@ -1,0 +1,39 @@
+import ./glass { Optics }
+
+// On the usual curve, these voltages are 0%, 15.62%, 50%, 84.37% and 100% dark.
+const sharp = Reading { weakest_lit_mv: 2000, strongest_unlit_mv: 1000 }
+const faint = Reading { weakest_lit_mv: 1500, strongest_unlit_mv: 1000 }
+const murky = Reading { weakest_lit_mv: 1750, strongest_unlit_mv: 1250 }
+const always_lit = Reading { weakest_lit_mv: 1000 }
+const never_lit = Reading { strongest_unlit_mv: 2000 }
+
+// The shapes are named s0, s1 and so on.
+fn report_lines(readings: [Reading]) -> List<Text> {
+  shape_lines = List.filled_by(readings.size, at => "shape s{at} nothing 0 0\n")
+  plan = design.parse("screen 1 1\npins 9\nart nothing\n" + shape_lines.join(""))
+  glass = Glass.new(wiring.assign(readings.size, plan.pins), Optics {})
+  contrast_report(plan.shapes, glass, readings).lines().map(line => "{line}")
+}
+
+fn verdict(readings: [Reading]) -> Text { report_lines(readings)[2] }
+
+test verdict {
+  [faint, murky, sharp]          => "Worst   s0, with a contrast of 1.81:1"
+  [sharp, faint, murky]          => "Worst   s1, with a contrast of 1.81:1"
+  [sharp, never_lit, murky]      => "Worst   s2, with a contrast of 3.57:1"
+  [sharp, murky, murky]          => "Worst   s1, with a contrast of 3.57:1"
+  [always_lit, sharp, never_lit] => "Worst   s1, with a contrast of 10.00:1"
+  [always_lit, never_lit]        => "Worst   unknown, as no shape was both lit and unlit"
+  []                             => "Worst   unknown, as no shape was both lit and unlit"
+}
+
+test "each shape's line has its own readings" {
+  trailing = Reading { ..murky, darkest: 8209, longest_trail_ticks: 7 }
+  expect report_lines([trailing, faint, always_lit, never_lit])[4..] == [
+    "shape  row  column  lit mV    lit  ghost mV   ghost  contrast  reached  trail ms",
+    "s0     R1   C1        1750  84.3%      1250   15.6%    3.57:1    82.0%       140",
+    "s1     R1   C2        1500  50.0%      1000    0.0%    1.81:1     0.0%         0",
+    "s2     R1   C3        1000   0.0%         -       -         -     0.0%         0",
+    "s3     R1   C4           -      -      2000  100.0%         -     0.0%         0",
+  ]
+}
