@@ -30,6 +30,19 @@ fn without_screen(take state: State, moves: [Move], buttons: [Size]) -> (State, 
   (state, tally)
 }
 
+// The state of that handheld once it has played the first `ticks` of a script.
+pub spec fn screenless_state(start: State, moves: [Move], script: Script, ticks: Int) -> State {
+  if ticks <= 0 { return start }
+  before = screenless_state(start, moves, script, ticks - 1)
+  without_screen(before, moves, script.buttons_at(ticks - 1)).0
+}
+
+// Its catches and misses in tick `number`.
+pub spec fn screenless_tally(start: State, moves: [Move], script: Script, number: Int) -> Tally {
+  before = screenless_state(start, moves, script, number)
+  without_screen(before, moves, script.buttons_at(number)).1
+}
+
 fn Handheld.tick(edit self, plan: Design, buttons: [Size]) -> Tick {
   // Whatever the glass shows, it has no say in a catch, a miss or anything else in the game.
   claim (@state, result.tally) == without_screen(old @state, plan.moves, buttons)
@@ -48,15 +61,47 @@ pub fn Handheld.play<E>(
   script: Script,
   watch: fn(Int, Tick, Handheld) fails E,
 ) fails E {
+  spec start = old @state
+  claim if succeeds {
+    @state == screenless_state(start, plan.moves, script, script.last_tick + 1)
+  }
+
+  claim if succeeds { tell.calls.size == script.last_tick + 1 }
+  claim before tell(number, tick, now, _) {
+    number == tell.calls.size
+      and now.state == screenless_state(start, plan.moves, script, number + 1)
+      and tick.tally == screenless_tally(start, plan.moves, script, number)
+  }
+
   var buttons = List<Size>(), next_press = 0
-  for number in 0..=script.last_tick {
+  for number in 0..script.last_tick + 1 {
+    invariant @state == screenless_state(start, plan.moves, script, number)
+    invariant tell.calls.size == number
+    invariant 0 <= next_press <= script.presses.size
+    invariant every at, press in script.presses { (at < next_press) == (press.tick < number) }
+
     buttons.clear()
     while script.presses.get(next_press) is some(press) and press.tick == number {
+      invariant 0 <= next_press <= script.presses.size
+      invariant every at, other in script.presses {
+        if at < next_press { other.tick <= number } else { other.tick >= number }
+      }
+
+      invariant buttons == script.presses[..next_press]
+        .filter(other => other.tick == number)
+        .map(other => other.button)
+
       buttons.push(press.button)
       next_press += 1
     }
 
+    prove buttons == script.buttons_at(number)
     tick = @tick(plan, buttons)
-    watch(number, tick, self)
+    tell(number, tick, self, watch)
   }
+}
+
+// A claim can't name a callback's calls, so they all go through this.
+fn tell<E>(number: Int, tick: Tick, now: Handheld, watch: fn(Int, Tick, Handheld) fails E) fails E {
+  watch(number, tick, now)
 }

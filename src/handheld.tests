@@ -1,6 +1,6 @@
 import ./driver { Lag }
 import ./glass { Optics }
-import ./presses { Press }
+import ./presses { tick_ms }
 import ./wiring { Pins }
 
 const drip_text: [u8] = embed "../examples/drip.design"
@@ -12,13 +12,13 @@ data Tap { wait: u8, is_right: Bool }
 fn drip(optics: Optics) -> Design { Design { ..design.parse(drip_text.utf8_lossy()), optics } }
 
 fn script_of(taps: [Tap], ticks: Int) -> Script {
-  var pressed = List<Press>(), tick = 0
+  var text = "", tick = 0
   for tap in taps {
     tick += tap.wait % 32
-    if tick < ticks { pressed.push(Press { tick, button: Int(tap.is_right) }) }
+    if tick < ticks { text.add("{tick * tick_ms} b{Int(tap.is_right)}\n") }
   }
 
-  Script { presses: pressed, last_tick: ticks - 1 }
+  presses.parse("{text}{(ticks - 1) * tick_ms} end", ["b0", "b1"])
 }
 
 fn history(plan: Design, pins: Pins, script: Script) -> List<(State, Tally)> {

@@ -10,12 +10,26 @@ const default_wait_ms = 1000
 
 pub data Press { tick: Int, button: Size }
 
-// The presses are in order, and none is after the last tick.
-pub data Script { presses: List<Press>, last_tick: Int }
+// A press that was out of order, or outside the run, would never be played.
+pub type Script { pub readonly presses: List<Press>, pub readonly last_tick: Size }
+  claim runs_until(@presses, @last_tick)
+
+// The presses are in order, from tick 0 to `last_tick`.
+spec fn runs_until(presses: [Press], last_tick: Int) -> Bool {
+  every at, press in presses {
+    0 <= press.tick <= last_tick and every earlier in 0..at { presses[earlier].tick <= press.tick }
+  }
+}
+
+pub spec fn Script.buttons_at(self, tick: Int) -> [Size] {
+  @presses.filter(press => press.tick == tick).map(press => press.button)
+}
 
 pub fn parse(text: Str, buttons: [Text]) -> Script fails Mistake {
   var presses = List<Press>(), latest_ms = 0, has_ended = false
   words.each_line(text, (edit line) => {
+    invariant latest_ms >= 0 and runs_until(presses, latest_ms / tick_ms)
+
     if has_ended { fail line.mistake("nothing can come after `end`") }
     latest_ms = line.number("a time in milliseconds", latest_ms, u32.max_value())
     has_ended = line.skip("end")

@@ -32,7 +32,7 @@ fn run_whole(plan: Design, pins: wiring.Pins) -> Int {
   session = Session {
     plan,
     wires: wiring.assign(plan.shapes.size, pins),
-    script: Script { presses: [presses.Press { tick: 1, button: 0 }], last_tick: 9 },
+    script: presses.parse("20 go\n180 end", ["go"]),
     has_log: true,
     still_ticks: Set.of([4]),
     has_film: true,
