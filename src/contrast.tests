@@ -26,7 +26,7 @@ fn measure(presses_text: Str) -> List<Reading> {
     shape spare nothing 0 0 | lives = 0
     """)
   var device = Handheld.new(plan, wiring.assign(4, 4)), meter = Meter.new(4)
-  device.play(plan, presses.parse(presses_text, plan.buttons), (_, tick, now) => {
+  _ = device.play(plan, presses.parse(presses_text, plan.buttons), (_, tick, now) => {
     meter.watch(tick, now.glass)
   })
 
@@ -77,7 +77,7 @@ fn watch_slides(slides: [Slide], rise_ms: u8, fall_ms: u8) -> (List<Reading>, Li
   }
 
   var device = Handheld.new(plan, wiring.assign(8, 6)), meter = Meter.new(8), seen = List<Glass>()
-  device.play(plan, presses.parse("{text}{ms} end", plan.buttons), (_, tick, now) => {
+  _ = device.play(plan, presses.parse("{text}{ms} end", plan.buttons), (_, tick, now) => {
     meter.watch(tick, now.glass)
     seen.push(now.glass)
   })

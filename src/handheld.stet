@@ -43,6 +43,18 @@ pub spec fn screenless_tally(start: State, moves: [Move], script: Script, number
   without_screen(before, moves, script.buttons_at(number)).1
 }
 
+pub spec fn is_screenless_total(
+  total: Tally,
+  start: State,
+  moves: [Move],
+  script: Script,
+  ticks: Int,
+) -> Bool {
+  numbers = range_list(0, ticks)
+  total.catches == numbers.sum(number => screenless_tally(start, moves, script, number).catches)
+    and total.misses == numbers.sum(number => screenless_tally(start, moves, script, number).misses)
+}
+
 fn Handheld.tick(edit self, plan: Design, buttons: [Size]) -> Tick {
   // Whatever the glass shows, it has no say in a catch, a miss or anything else in the game.
   claim (@state, result.tally) == without_screen(old @state, plan.moves, buttons)
@@ -54,16 +66,18 @@ fn Handheld.tick(edit self, plan: Design, buttons: [Size]) -> Tick {
   Tick { tally, has_new_picture, has_moved_crystals: @glass.respond() }
 }
 
-// Calls `watch` after each tick of the script, with the tick's number.
+// Calls `watch` after each tick of the script, with the tick's number. Returns the catches and
+// misses of the whole run.
 pub fn Handheld.play<E>(
   edit self,
   plan: Design,
   script: Script,
   watch: fn(Int, Tick, Handheld) fails E,
-) fails E {
+) -> Tally fails E {
   spec start = old @state
   claim if succeeds {
     @state == screenless_state(start, plan.moves, script, script.last_tick + 1)
+      and is_screenless_total(result, start, plan.moves, script, script.last_tick + 1)
   }
 
   claim if succeeds { tell.calls.size == script.last_tick + 1 }
@@ -73,9 +87,10 @@ pub fn Handheld.play<E>(
       and tick.tally == screenless_tally(start, plan.moves, script, number)
   }
 
-  var buttons = List<Size>(), next_press = 0
+  var buttons = List<Size>(), next_press = 0, total = Tally {}
   for number in 0..script.last_tick + 1 {
     invariant @state == screenless_state(start, plan.moves, script, number)
+    invariant is_screenless_total(total, start, plan.moves, script, number)
     invariant tell.calls.size == number
     invariant 0 <= next_press <= script.presses.size
     invariant every at, press in script.presses { (at < next_press) == (press.tick < number) }
@@ -97,8 +112,12 @@ pub fn Handheld.play<E>(
 
     prove buttons == script.buttons_at(number)
     tick = @tick(plan, buttons)
+    total.catches += tick.tally.catches
+    total.misses += tick.tally.misses
     tell(number, tick, self, watch)
   }
+
+  total
 }
 
 // A claim can't name a callback's calls, so they all go through this.

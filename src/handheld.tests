@@ -24,7 +24,7 @@ fn script_of(taps: [Tap], ticks: Int) -> Script {
 fn history(plan: Design, pins: Pins, script: Script) -> List<(State, Tally)> {
   var device = Handheld.new(plan, wiring.assign(plan.shapes.size, pins))
   var seen = List<(State, Tally)>()
-  device.play(plan, script, (_, tick, now) => seen.push((now.state, tick.tally)))
+  _ = device.play(plan, script, (_, tick, now) => seen.push((now.state, tick.tally)))
   seen
 }
 
@@ -124,7 +124,7 @@ test "every tick matches a plain version that skips no work" (
   var device = Handheld.new(plan, wires), expected = List.filled(wires.shapes, 0)
   bias = device.glass.driver.bias
   step_mv = device.glass.supply_mv() / bias
-  device.play(plan, script_of(taps, 80), (_, _, now) => {
+  _ = device.play(plan, script_of(taps, 80), (_, _, now) => {
     lit = plan.shapes.map(shape => now.state.meets(shape.conditions))
     for shape in 0..lit.size {
       energy = plain_energy(lit, shape, wires.rows, bias, lag)

@@ -20,13 +20,23 @@ pub data Session {
 
 // Text goes to `print` and the film to `record`, as the run goes on.
 pub fn Session.play<E>(self, print: fn([u8]) fails E, record: fn([u8]) fails E) fails E {
-  var device = Handheld.new(@plan, @wires), meter = Meter.new(@wires.shapes), total = Tally {}
+  // What's reported of the game is what a handheld with no screen would have done.
+  claim before report.log_line(number, tally, state) {
+    tally == handheld.screenless_tally(@plan.start, @plan.moves, @script, number)
+      and state == handheld.screenless_state(@plan.start, @plan.moves, @script, number + 1)
+  }
+
+  claim before report.game_summary(_, total, state) {
+    handheld.is_screenless_total(total, @plan.start, @plan.moves, @script, @script.last_tick + 1)
+      and state
+        == handheld.screenless_state(@plan.start, @plan.moves, @script, @script.last_tick + 1)
+  }
+
+  var device = Handheld.new(@plan, @wires), meter = Meter.new(@wires.shapes)
   var picture = if @has_film or @still_ticks.size > 0 { some(Canvas.new(@plan)) } else { none }
   var movie = if @has_film { some(Film.new(@plan.screen, canvas.palette())) } else { none }
-  device.play(@plan, @script, (number, tick, now) => {
+  total = device.play(@plan, @script, (number, tick, now) => {
     meter.watch(tick, now.glass)
-    total.catches += tick.tally.catches
-    total.misses += tick.tally.misses
     if @has_log and tick.tally != Tally {} { print(report.log_line(number, tick.tally, now.state)) }
 
     if edit picture is some(screen) {
