@@ -36,6 +36,39 @@ fn column_level(is_lit: Bool, sweep: Sweep) -> Int {
   if is_lit { -sweep.sign } else { sweep.sign }
 }
 
+// Where a column wire is headed in a slot, for the picture `lit`. Outside a sweep, it's at 0.
+spec fn column_wire(sweep: Sweep, lit: [Bool], slot: Int) -> Int {
+  if lit.get(slot) is some(is_lit) { column_level(is_lit, sweep) } else { 0 }
+}
+
+// The waveform across the crystal in `row`: its voltage while the column lags in a slot, and after.
+spec fn Driver.voltages(self, sweep: Sweep, lit: [Bool], row: Int, slot: Int) -> (Int, Int) {
+  row_wire = if slot == row { @selected_row_level(sweep) } else { 0 }
+  (row_wire - column_wire(sweep, lit, slot - 1), row_wire - column_wire(sweep, lit, slot))
+}
+
+// That voltage, summed over the time of the first `slots`.
+spec fn Driver.net_voltage(self, sweep: Sweep, lit: [Bool], row: Int, slots: Int) -> Int {
+  if slots <= 0 { return 0 }
+  (early, late) = @voltages(sweep, lit, row, slots - 1)
+  @net_voltage(sweep, lit, row, slots - 1) + @lag * early + (slot_parts - @lag) * late
+}
+
+// Its square, summed over the same time.
+spec fn Driver.squared_voltage(self, sweep: Sweep, lit: [Bool], row: Int, slots: Int) -> Int {
+  if slots <= 0 { return 0 }
+  (early, late) = @voltages(sweep, lit, row, slots - 1)
+  @squared_voltage(sweep, lit, row, slots - 1)
+    + @lag * early * early
+    + (slot_parts - @lag) * late * late
+}
+
+// What the crystal in `row` gets from a whole tick.
+pub spec fn Driver.energy(self, lit: [Bool], row: Int) -> Int {
+  opaque
+  @squared_voltage(:positive, lit, row, @rows) + @squared_voltage(:negative, lit, row, @rows)
+}
+
 // Adds up the square of a crystal's voltage over a slot, as its column goes from `before` to
 // `after`.
 fn Driver.slot_energy(self, row_level: Int, before: Int, after: Int) -> Int {
@@ -46,6 +79,14 @@ fn Driver.slot_energy(self, row_level: Int, before: Int, after: Int) -> Int {
 // Scans one column for a tick, and sets each row's energy: its squared voltage, summed over time.
 pub fn Driver.scan(self, lit: [Bool], edit energies: [Int]) {
   require lit.size == @rows, energies.size == @rows
+
+  claim every row in 0..@rows { energies[row] == @energy(lit, row) }
+
+  // It makes one sweep each way, of the same picture, so that `sweeps_cancel` applies.
+  claim Driver.sweep.calls.size == 2
+  claim before Driver.sweep(_, sweep, picture, _) {
+    picture == lit and sweep == if Driver.sweep.calls.size == 0 { :positive } else { :negative }
+  }
 
   // One level divides every lit shape from every unlit one, whatever the rest of the picture is.
   claim every row in 0..@rows {
@@ -70,10 +111,28 @@ fn Driver.sweep(self, sweep: Sweep, lit: [Bool], edit energies: [Int]) -> Int {
   require lit.size == @rows, energies.size == @rows
   claim result == slot_parts * @rows - @lag
   claim every row in 0..@rows { @is_own_slot(lit[row], energies[row] - old energies[row]) }
+  claim every row in 0..@rows {
+    result + energies[row] - old energies[row] == @squared_voltage(sweep, lit, row, @rows)
+  } by {
+    only_own_slot_differs(self, sweep, lit, row, @rows)
+  }
+
+  // A square hides a sign, so this says that the levels are the waveform's, the right way up. Each
+  // slot is worked out twice: for the other rows, and then for its own.
+  claim before Driver.slot_energy(_, row_level, before, after) {
+    slot = Driver.slot_energy.calls.size / 2
+    row = if Driver.slot_energy.calls.size % 2 == 0 { slot + 1 } else { slot }
+    (row_level - before, row_level - after) == @voltages(sweep, lit, row, slot)
+  }
 
   var unselected_total = 0, before = 0
   for row, is_lit in lit {
-    invariant if row == 0 { before == 0 } else { before == 1 or before == -1 }
+    invariant before == column_wire(sweep, lit, row - 1)
+    invariant Driver.slot_energy.calls.size == 2 * row
+    invariant every done in 0..row {
+      energies[done] - old energies[done] == @own_slot_energy(sweep, lit, done)
+    }
+
     invariant unselected_total == if row == 0 { 0 } else { slot_parts * row - @lag }
     invariant every done in 0..row { @is_own_slot(lit[done], energies[done] - old energies[done]) }
 
@@ -89,6 +148,32 @@ fn Driver.sweep(self, sweep: Sweep, lit: [Bool], edit energies: [Int]) -> Int {
 
 spec fn Driver.is_own_slot(self, is_lit: Bool, added: Int) -> Bool {
   if is_lit { added > @selection_energy() } else { added < @selection_energy() }
+}
+
+// What being selected adds to a row's slot.
+spec fn Driver.own_slot_energy(self, sweep: Sweep, lit: [Bool], row: Int) -> Int {
+  column =
+    @lag * column_wire(sweep, lit, row - 1) + (slot_parts - @lag) * column_wire(sweep, lit, row)
+  @selection_energy() - 2 * @selected_row_level(sweep) * column
+}
+
+proof fn only_own_slot_differs(driver: Driver, sweep: Sweep, lit: [Bool], row: Int, slots: Int) {
+  require 0 <= row, 1 <= slots <= lit.size
+  claim driver.squared_voltage(sweep, lit, row, slots)
+    == slot_parts * slots
+      - driver.lag
+      + if row < slots { driver.own_slot_energy(sweep, lit, row) } else { 0 }
+
+  if slots > 1 { only_own_slot_differs(driver, sweep, lit, row, slots - 1) }
+}
+
+// The two sweeps leave no net voltage on any crystal.
+pub proof fn sweeps_cancel(driver: Driver, lit: [Bool], row: Int, slots: Int) {
+  claim driver.net_voltage(:positive, lit, row, slots)
+      + driver.net_voltage(:negative, lit, row, slots)
+    == 0
+
+  if slots > 0 { sweeps_cancel(driver, lit, row, slots - 1) }
 }
 
 // Returns the steady voltage that has the same energy, its root mean square, for a step of
