@@ -12,10 +12,24 @@ pub fn Curve.middle_mv(self) -> u16 { u16((Int(@threshold_mv) + @saturation_mv +
 
 // Between the two it follows an S, the cubic 3x² - 2x³.
 pub fn Curve.darkness(self, rms_mv: Int) -> Darkness {
+  claim never panics
+
   if rms_mv <= @threshold_mv { return 0 }
   if rms_mv >= @saturation_mv { return black }
   (above, span) = (rms_mv - @threshold_mv, Int(@saturation_mv - @threshold_mv))
+  proof cubic_rises(0, above, span)
+  proof cubic_rises(above, span, span)
+  prove span * span * span > 0
   u16(black * above * above * (3 * span - 2 * above) / (span * span * span))
+}
+
+proof fn cubic_rises(low: Int, high: Int, span: Int) {
+  require 0 <= low <= high <= span
+  claim low * low * (3 * span - 2 * low) <= high * high * (3 * span - 2 * high)
+
+  // The difference is (high - low) times the sum of these.
+  prove (span - high) * (2 * high + low) >= 0 and (span - low) * (high + 2 * low) >= 0
+  prove (high - low) * ((span - high) * (2 * high + low) + (span - low) * (high + 2 * low)) >= 0
 }
 
 // The part of its way that a crystal goes in one tick, out of `whole_way`.
@@ -25,6 +39,17 @@ pub type Speed = u32 where 1 <= it <= whole_way
 // Returns the speed of a first-order response with this time constant. With 0, it's instant.
 pub fn speed(time_constant_ms: u16) -> Speed {
   u32(whole_way * tick_ms / (tick_ms + Int(time_constant_ms)))
+}
+
+// A crystal gets at least 1 nearer to its target and never passes it, or else is there and stays.
+pub spec fn is_step(from: Int, to: Int, target: Int) -> Bool {
+  if from < target {
+    from < to <= target
+  } else if from > target {
+    target <= to < from
+  } else {
+    to == from
+  }
 }
 
 // Returns the darkness one tick later. A step is rounded up, or the crystal would never arrive.

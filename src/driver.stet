@@ -79,8 +79,7 @@ fn Driver.slot_energy(self, row_level: Int, before: Int, after: Int) -> Int {
 // Scans one column for a tick, and sets each row's energy: its squared voltage, summed over time.
 pub fn Driver.scan(self, lit: [Bool], edit energies: [Int]) {
   require lit.size == @rows, energies.size == @rows
-
-  claim every row in 0..@rows { energies[row] == @energy(lit, row) }
+  claim every row in 0..@rows { energies[row] >= 0 and energies[row] == @energy(lit, row) }
 
   // It makes one sweep each way, of the same picture, so that `sweeps_cancel` applies.
   claim Driver.sweep.calls.size == 2
@@ -179,7 +178,16 @@ pub proof fn sweeps_cancel(driver: Driver, lit: [Bool], row: Int, slots: Int) {
 // Returns the steady voltage that has the same energy, its root mean square, for a step of
 // `step_mv`.
 pub fn Driver.rms_mv(self, energy: Int, step_mv: u16) -> Int {
+  claim if energy >= 0 { @is_rms(result, energy, step_mv) }
+
   (energy * Int(step_mv) * Int(step_mv) / (2 * @rows * slot_parts)).isqrt()
+}
+
+// A steady `mv` for a tick would give at most that energy, and one millivolt more would exceed it.
+pub spec fn Driver.is_rms(self, mv: Int, energy: Int, step_mv: Int) -> Bool {
+  opaque
+  parts = 2 * @rows * slot_parts
+  mv >= 0 and parts * mv * mv <= energy * step_mv * step_mv < parts * (mv + 1) * (mv + 1)
 }
 
 // Returns the step that puts a lit shape as far above `middle_mv` as an unlit one is below it.

@@ -27,6 +27,29 @@ pub type Glass {
   pub readonly darkness: List<Darkness>,
   is_at_rest: Bool = false,
 }
+  claim @driver.rows == @wires.rows and @lit.size == @wires.shapes and @rms_mv.size == @wires.shapes
+  claim @targets.size == @wires.shapes and @darkness.size == @wires.shapes
+
+  // Each crystal has the voltage of its own crossing, in a scan of the present picture.
+  claim every shape in 0..@wires.shapes {
+    @driver.is_rms(
+      @rms_mv[shape],
+      energy_at(@wires.crossing(shape), @wires, @driver, @lit),
+      @step_mv,
+    )
+  }
+
+  claim every shape in 0..@wires.shapes { @targets[shape] == @curve.darkness(@rms_mv[shape]) }
+  claim if @is_at_rest { @darkness == @targets }
+
+spec fn energy_at(crossing: Crossing, wires: Wiring, driver: Driver, lit: [Bool]) -> Int {
+  driver.energy(column_picture(crossing.column, wires, lit), crossing.row)
+}
+
+// Which of a column's crossings have a lit shape, from the top.
+spec fn column_picture(column: Int, wires: Wiring, lit: [Bool]) -> [Bool] {
+  range_list(0, wires.rows).map(row => lit.get(column * wires.rows + row) == true)
+}
 
 // The crystals start clear, and the picture blank.
 pub fn Glass.new(wires: Wiring, optics: Optics) -> Glass {
@@ -36,7 +59,14 @@ pub fn Glass.new(wires: Wiring, optics: Optics) -> Glass {
     none => scanner.step_around(optics.curve.middle_mv())
   }
 
-  var glass = Glass {
+  // Every column is the same while it's blank.
+  var energies = List.filled(wires.rows, 0)
+  scanner.scan(List.filled(wires.rows, false), edit energies)
+  rms_mv = List.filled_by(wires.shapes, shape => {
+    scanner.rms_mv(energies[wires.crossing(shape).row], step_mv)
+  })
+
+  Glass {
     wires,
     driver: scanner,
     curve: optics.curve,
@@ -44,49 +74,98 @@ pub fn Glass.new(wires: Wiring, optics: Optics) -> Glass {
     rise: crystal.speed(optics.rise_ms),
     fall: crystal.speed(optics.fall_ms),
     lit: List.filled(wires.shapes, false),
-    rms_mv: List.filled(wires.shapes, 0),
-    targets: List.filled(wires.shapes, Darkness(0)),
+    targets: rms_mv.map(mv => optics.curve.darkness(mv)),
+    rms_mv,
     darkness: List.filled(wires.shapes, Darkness(0)),
   }
-
-  glass.scan_columns(_ => false, every_column: true)
-  glass
 }
 
 pub fn Glass.supply_mv(self) -> Int { Int(@step_mv) * @driver.bias }
 
-// Gives the driver a new picture, which it keeps scanning until the next.
+// Gives the driver a new picture, which it keeps scanning until the next. A column gets the same
+// voltages in each tick until its picture changes, so it's only scanned then.
 pub fn Glass.show(edit self, is_lit: fn(Size) -> Bool) {
-  @scan_columns(is_lit, every_column: false)
-}
+  claim every shape in 0..@wires.shapes { @lit[shape] == is_lit(shape) }
+  claim @darkness == old @darkness
 
-// A column gets the same voltages in each tick until its picture changes, so it's only scanned
-// then.
-fn Glass.scan_columns(edit self, is_lit: fn(Size) -> Bool, every_column: Bool) {
   var column_lit = List.filled(@wires.rows, false), energies = List.filled(@wires.rows, 0)
   for column in 0..@wires.columns {
-    var has_changed = every_column
+    invariant every shape in 0..@wires.shapes {
+      if shape < column * @wires.rows { @lit[shape] == is_lit(shape) }
+    }
+
+    var has_changed = false
     for row in 0..@wires.rows {
+      invariant every done in 0..row {
+        shape = column * @wires.rows + done
+        column_lit[done] == (shape < @wires.shapes and is_lit(shape))
+      }
+
+      invariant if not has_changed {
+        every shape in 0..@wires.shapes {
+          if column * @wires.rows <= shape < column * @wires.rows + row {
+            @lit[shape] == is_lit(shape)
+          }
+        }
+      }
+
       column_lit[row] = false
       shape = @wires.shape_at(Crossing { row, column }) else continue
       column_lit[row] = is_lit(shape)
       has_changed = has_changed or column_lit[row] != @lit[shape]
     }
 
-    if not has_changed { continue }
-    @is_at_rest = false
-    @driver.scan(column_lit, edit energies)
-    for row, energy in energies {
-      shape = @wires.shape_at(Crossing { row, column }) else continue
-      @lit[shape] = column_lit[row]
-      @rms_mv[shape] = @driver.rms_mv(energy, @step_mv)
-      @targets[shape] = @curve.darkness(@rms_mv[shape])
+    if has_changed { @scan_column(column, column_lit, edit energies) }
+  }
+}
+
+fn Glass.scan_column(edit self, column: Int, column_lit: [Bool], edit energies: [Int]) {
+  require 0 <= column < @wires.columns
+  spec top = column * old @wires.rows
+  proved require every row, is_lit in column_lit {
+    if is_lit { top + row < @wires.shapes }
+  }
+
+  claim @darkness == old @darkness
+  claim every shape in 0..@wires.shapes {
+    @lit[shape]
+      == if top <= shape < top + @wires.rows { column_lit[shape - top] } else { old @lit[shape] }
+  }
+
+  @is_at_rest = false
+  @driver.scan(column_lit, edit energies)
+  for row, energy in energies {
+    invariant every shape in 0..@wires.shapes {
+      if top <= shape < top + row {
+        @lit[shape] == column_lit[shape - top]
+          and @driver.is_rms(@rms_mv[shape], energies[shape - top], @step_mv)
+      } else {
+        @lit[shape] == old @lit[shape] and @rms_mv[shape] == old @rms_mv[shape]
+      }
+    }
+
+    shape = @wires.shape_at(Crossing { row, column }) else continue
+    @lit[shape] = column_lit[row]
+    @rms_mv[shape] = @driver.rms_mv(energy, @step_mv)
+    @targets[shape] = @curve.darkness(@rms_mv[shape])
+  }
+
+  prove column_picture(column, @wires, @lit) == column_lit
+  prove every other in 0..@wires.columns {
+    if other != column {
+      column_picture(other, @wires, @lit) == column_picture(other, @wires, old @lit)
     }
   }
 }
 
 // Lets one tick of the scan work on the crystals, and returns whether any of them moved.
 pub fn Glass.respond(edit self) -> Bool {
+  claim @lit == old @lit and @targets == old @targets
+  claim result == (@darkness != old @darkness)
+  claim every shape, target in @targets {
+    crystal.is_step(old @darkness[shape], @darkness[shape], target)
+  }
+
   if @is_at_rest { return false }
   @is_at_rest = not approach_all(edit @darkness, @targets, @rise, @fall)
   not @is_at_rest
@@ -99,9 +178,24 @@ simd fn approach_all(
   fall: Speed,
 ) -> Bool {
   require targets.size == darkness.size
+  claim every shape, target in targets {
+    crystal.is_step(old darkness[shape], darkness[shape], target)
+  }
+
+  claim result == any shape, target in targets { old darkness[shape] != target }
 
   var moving = u16(0)
   for shape, target in targets {
+    invariant every at in 0..targets.size {
+      if at < shape {
+        crystal.is_step(old darkness[at], darkness[at], targets[at])
+      } else {
+        darkness[at] == old darkness[at]
+      }
+    }
+
+    invariant (moving != 0) == any at in 0..shape { old darkness[at] != targets[at] }
+
     moving |= darkness[shape] ^ target
     darkness[shape] = crystal.approach(darkness[shape], target, rise, fall)
   }
