@@ -53,6 +53,8 @@ spec fn column_picture(column: Int, wires: Wiring, lit: [Bool]) -> [Bool] {
 
 // The crystals start clear, and the picture blank.
 pub fn Glass.new(wires: Wiring, optics: Optics) -> Glass {
+  claim identical(result.wires, wires)
+
   scanner = Driver.new(wires.rows, optics.lag)
   step_mv = match optics.supply_mv {
     some(supply_mv) => u16(Int(supply_mv) / scanner.bias)
@@ -86,7 +88,7 @@ pub fn Glass.supply_mv(self) -> Int { Int(@step_mv) * @driver.bias }
 // voltages in each tick until its picture changes, so it's only scanned then.
 pub fn Glass.show(edit self, is_lit: fn(Size) -> Bool) {
   claim every shape in 0..@wires.shapes { @lit[shape] == is_lit(shape) }
-  claim @darkness == old @darkness
+  claim @darkness == old @darkness and identical(@wires, old @wires)
 
   var column_lit = List.filled(@wires.rows, false), energies = List.filled(@wires.rows, 0)
   for column in 0..@wires.columns {

@@ -1,5 +1,6 @@
 // Runs the game, the driver and the crystals together. The game lights the glass, and nothing comes
 // back the other way.
+import ./crystal
 import ./design { Design }
 import ./game { Move, Tally }
 import ./glass { Glass }
@@ -12,8 +13,16 @@ pub type Handheld { pub readonly state: State, pub readonly glass: Glass }
 // What happened in one tick.
 pub data Tick { tally: Tally, has_new_picture: Bool, has_moved_crystals: Bool }
 
+// The driver's picture has just those shapes whose conditions hold.
+spec fn shows(glass: Glass, plan: Design, state: State) -> Bool {
+  glass.lit.size == plan.shapes.size
+    and every at, shape in plan.shapes { glass.lit[at] == state.meets(shape.conditions) }
+}
+
 pub fn Handheld.new(plan: Design, wires: Wiring) -> Handheld {
   require wires.shapes == plan.shapes.size
+  claim result.state == plan.start and shows(result.glass, plan, plan.start)
+  claim identical(result.glass.wires, wires)
 
   var glass = Glass.new(wires, plan.optics)
   light(edit glass, plan, plan.start)
@@ -21,6 +30,10 @@ pub fn Handheld.new(plan: Design, wires: Wiring) -> Handheld {
 }
 
 fn light(edit glass: Glass, plan: Design, state: State) {
+  proved require glass.lit.size == plan.shapes.size
+  claim shows(glass, plan, state) and glass.darkness == old glass.darkness
+  claim identical(glass.wires, old glass.wires)
+
   glass.show(shape => state.meets(plan.shapes[shape].conditions))
 }
 
@@ -56,12 +69,29 @@ pub spec fn is_screenless_total(
 }
 
 fn Handheld.tick(edit self, plan: Design, buttons: [Size]) -> Tick {
+  proved require shows(@glass, plan, @state)
+
   // Whatever the glass shows, it has no say in a catch, a miss or anything else in the game.
   claim (@state, result.tally) == without_screen(old @state, plan.moves, buttons)
+
+  // The crystals follow the picture of the state that this tick leaves.
+  claim shows(@glass, plan, @state) and identical(@glass.wires, old @glass.wires)
+  claim every shape, target in @glass.targets {
+    crystal.is_step(old @glass.darkness[shape], @glass.darkness[shape], target)
+  }
 
   before = @state.without_timer()
   tally = game.tick(edit @state, plan.moves, buttons)
   has_new_picture = @state.without_timer() != before
+  prove every shape in plan.shapes {
+    if not has_new_picture {
+      @state.meets(shape.conditions) == (old @state).meets(shape.conditions)
+    }
+  } by {
+    state.conditions_ignore_the_timer(@state, shape.conditions)
+    state.conditions_ignore_the_timer(old @state, shape.conditions)
+  }
+
   if has_new_picture { light(edit @glass, plan, @state) }
   Tick { tally, has_new_picture, has_moved_crystals: @glass.respond() }
 }
@@ -74,6 +104,7 @@ pub fn Handheld.play<E>(
   script: Script,
   watch: fn(Int, Tick, Handheld) fails E,
 ) -> Tally fails E {
+  proved require shows(@glass, plan, @state)
   spec start = old @state
   claim if succeeds {
     @state == screenless_state(start, plan.moves, script, script.last_tick + 1)
@@ -84,6 +115,7 @@ pub fn Handheld.play<E>(
   claim before tell(number, tick, now, _) {
     number == tell.calls.size
       and now.state == screenless_state(start, plan.moves, script, number + 1)
+      and shows(now.glass, plan, now.state)
       and tick.tally == screenless_tally(start, plan.moves, script, number)
   }
 
@@ -91,6 +123,7 @@ pub fn Handheld.play<E>(
   for number in 0..script.last_tick + 1 {
     invariant @state == screenless_state(start, plan.moves, script, number)
     invariant is_screenless_total(total, start, plan.moves, script, number)
+    invariant shows(@glass, plan, @state)
     invariant tell.calls.size == number
     invariant 0 <= next_press <= script.presses.size
     invariant every at, press in script.presses { (at < next_press) == (press.tick < number) }
