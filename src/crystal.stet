@@ -19,13 +19,34 @@ pub fn Curve.darkness(self, rms_mv: Int) -> Darkness {
   (above, span) = (rms_mv - @threshold_mv, Int(@saturation_mv - @threshold_mv))
   proof cubic_rises(0, above, span)
   proof cubic_rises(above, span, span)
-  prove span * span * span > 0
   u16(black * above * above * (3 * span - 2 * above) / (span * span * span))
+}
+
+pub proof fn more_voltage_is_never_lighter(curve: Curve, low_mv: Int, high_mv: Int) {
+  require low_mv <= high_mv
+  claim curve.darkness(low_mv) <= curve.darkness(high_mv)
+
+  (threshold, span) = (Int(curve.threshold_mv), Int(curve.saturation_mv) - curve.threshold_mv)
+  if threshold < low_mv and high_mv < curve.saturation_mv {
+    (low, high) = (low_mv - threshold, high_mv - threshold)
+    cubic_rises(low, high, span)
+    quotient_rises(
+      black * low * low * (3 * span - 2 * low),
+      black * high * high * (3 * span - 2 * high),
+      span * span * span,
+    )
+  }
+}
+
+proof fn quotient_rises(low: Int, high: Int, divisor: Int) {
+  require low <= high, divisor > 0
+  claim low / divisor <= high / divisor
 }
 
 proof fn cubic_rises(low: Int, high: Int, span: Int) {
   require 0 <= low <= high <= span
   claim low * low * (3 * span - 2 * low) <= high * high * (3 * span - 2 * high)
+  claim if span > 0 { span * span * span > 0 }
 
   // The difference is (high - low) times the sum of these.
   prove (span - high) * (2 * high + low) >= 0 and (span - low) * (high + 2 * low) >= 0

@@ -204,3 +204,23 @@ simd fn approach_all(
 
   moving != 0
 }
+
+// This holds across the whole glass, whatever the picture and whichever columns were last scanned.
+pub proof fn lit_is_driven_harder(glass: Glass, lit: Size, unlit: Size) {
+  require glass.lit.get(lit) == true, glass.lit.get(unlit) == false
+  claim glass.rms_mv[lit] >= glass.rms_mv[unlit] and glass.targets[lit] >= glass.targets[unlit]
+  claim if glass.driver.has_headroom(glass.step_mv) { glass.rms_mv[lit] > glass.rms_mv[unlit] }
+
+  (first, second) = (glass.wires.crossing(lit), glass.wires.crossing(unlit))
+  driver.lit_gets_more_millivolts(
+    glass.driver,
+    glass.step_mv,
+    column_picture(first.column, glass.wires, glass.lit),
+    first.row,
+    glass.rms_mv[lit],
+    column_picture(second.column, glass.wires, glass.lit),
+    second.row,
+    glass.rms_mv[unlit],
+  )
+  crystal.more_voltage_is_never_lighter(glass.curve, glass.rms_mv[unlit], glass.rms_mv[lit])
+}

@@ -57,3 +57,26 @@ test "a trimmed supply puts lit and unlit shapes either side of the curve's midd
   error_mv = glass.rms_mv[0] + glass.rms_mv[1] - curve.threshold_mv - curve.saturation_mv
   expect glass.wires.rows == rows and -4 <= error_mv <= 4
 }
+
+// The proof that a lit shape gets more whole millivolts has a condition, and ordinary glass meets
+// it.
+test "with the usual crystal and lag, the supply has headroom on any number of rows" {
+  optics = Optics {}
+  for rows in 1..=32_767 {
+    scanner = Driver.new(rows, optics.lag)
+    expect Int(scanner.step_around(optics.curve.middle_mv())) * (50 - optics.lag)
+      >= 50 * scanner.bias
+  }
+}
+
+// Shapes 1 and 5 are the closest pair: one is lit below an unlit shape, and the other the reverse.
+// They get 1.3775 and 1.3629 steps, and the least supply with headroom is 450 mV.
+test "without headroom, a lit shape can tie with an unlit one" {
+  voltages = [2, 150, 450].map(supply_mv => {
+    var glass = four_rows(Optics { supply_mv: u16(supply_mv), lag: 49 })
+    glass.show(shape => shape == 1 or shape == 4)
+    (glass.rms_mv[1], glass.rms_mv[5])
+  })
+
+  expect voltages == [(0, 0), (68, 68), (206, 204)]
+}
