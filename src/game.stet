@@ -75,6 +75,13 @@ fn handle(edit state: State, moves: [Move], event: Event, edit tally: Tally) {
   claim if not can_miss(moves, event) { state.lives() == old state.lives() }
   claim if old state.is_over() { state == old state and tally == old tally }
 
+  // A move is only made for its own event, and when all of its conditions hold.
+  claim before make_move(now, actions, _) {
+    any move in moves {
+      move.event == event and move.actions == actions and now.meets(move.conditions)
+    }
+  }
+
   for move in moves {
     if move.event == event and state.meets(move.conditions) {
       if not make_move(edit state, move.actions, edit tally) { return }

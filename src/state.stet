@@ -146,3 +146,8 @@ pub fn State.meets(self, conditions: [Condition]) -> Bool {
 pub proof fn conditions_ignore_the_timer(state: State, conditions: [Condition]) {
   claim state.without_timer().meets(conditions) == state.meets(conditions)
 }
+
+pub proof fn sixteen_bytes_are_the_whole_state(first: State, second: State) {
+  require first.bytes == second.bytes
+  claim first.bytes.size == 16 and identical(first, second)
+}
