@@ -53,3 +53,99 @@ test "the score counts the catches of any table" (moves: List<Move>, ticks: List
   for buttons in ticks { catches += tick(edit state, moves, buttons).catches }
   expect state.score() == catches % 10_000
 }
+
+// The plain version of an operator works in whole numbers, and wraps at the end.
+fn plain_operation(symbol: Str, cell: Int, value: Int) -> Int {
+  whole = match symbol {
+    "=" => value
+    "+=" => cell + value
+    "-=" => cell - value
+    "or=" => cell | value
+    "and=" => cell & value
+    "<<=" => cell * 2.pow(min(value, 20))
+    ">>=" => cell / 2.pow(min(value, 20))
+    else => panic("README.md has no such operator")
+  }
+
+  whole.floor_mod(256)
+}
+
+test "each operator does what its symbol says" (cell: u8) {
+  for operator in Operator.all {
+    for value in 0..256 {
+      expect operator.apply(cell, u8(value)) == plain_operation(operator.symbol, cell, value)
+    }
+  }
+}
+
+// The plain version of the table has one cell, and few enough values that conditions often hold.
+type Small = u8 where it <= 3
+type PlainEvent = beat | left | right
+type PlainAction = add(Small) | set_pace(Small) | caught | missed | stop
+data PlainMove { event: PlainEvent, unless_cell_is: List<Small>, actions: List<PlainAction> }
+data PlainGame { lives: Int = 9, score: Int = 0, timer: Int = 0, pace: Int = 2, cell: Int = 0 }
+
+fn PlainGame.handle(edit self, moves: [PlainMove], event: PlainEvent) {
+  for move in moves {
+    if move.event != event or move.unless_cell_is.has(u8(@cell)) { continue }
+    for action in move.actions {
+      if @lives == 0 { return }
+      match action {
+        :add(amount) => @cell = (@cell + amount) % 4
+        :set_pace(pace) => @pace = pace
+        :caught => @score += 1
+        :missed => @lives -= 1
+        :stop => return
+      }
+    }
+  }
+}
+
+fn PlainGame.tick(edit self, moves: [PlainMove], buttons: [Bool]) {
+  for is_right in buttons {
+    @handle(moves, if is_right { :right } else { :left })
+  }
+
+  if @lives == 0 { return }
+  @timer += 1
+  if @timer >= @pace {
+    @timer = 0
+    @handle(moves, :beat)
+  }
+}
+
+fn PlainMove.real(self) -> Move {
+  var actions = List<Action>()
+  for action in @actions {
+    match action {
+      :add(amount) =>
+        actions.extend([:change(hand, :add, :number(amount)), :change(hand, :mask, :number(3))])
+      :set_pace(pace) => actions.push(:change(state.pace_cell, :set, :number(pace)))
+      :caught => actions.push(:caught)
+      :missed => actions.push(:missed)
+      :stop => actions.push(:stop)
+    }
+  }
+
+  Move {
+    event: if @event is :beat { :beat } else { :press(Int(@event is :right)) },
+    conditions: @unless_cell_is.map(
+      value => Condition.compare(:cell(hand), :unequal, :number(value))
+    ),
+    actions,
+  }
+}
+
+test "any table plays as a plain version does" (moves: List<PlainMove>, ticks: List<List<Bool>>) {
+  real_moves = moves.map(move => move.real())
+  var real = State.new(9, 2, 1), plain = PlainGame {}
+  for buttons in ticks {
+    before = plain
+    plain.tick(moves, buttons)
+    tally = tick(edit real, real_moves, buttons.map(is_right => Size(Int(is_right))))
+    expect tally
+      == Tally { catches: plain.score - before.score, misses: before.lives - plain.lives }
+    expect (real.lives(), real.score()) == (plain.lives, plain.score % 10_000)
+    expect real.bytes[5..8] == [u8(plain.timer), u8(plain.pace), u8(plain.cell)]
+  }
+}

@@ -47,3 +47,25 @@ test "all of a list's conditions have to hold" {
   expect not state.meets([:has_bit(:cell(7), 1), :among(:cell(7), [1, 5])])
   expect not state.meets([:has_bit(:cell(7), 2), :among(:cell(7), [1, 4])])
 }
+
+test "`has` tests one bit of any byte" {
+  for byte in 0..256 {
+    for bit in 0..8 {
+      expect State.new(1, 1, 1).meets([:has_bit(:number(u8(byte)), bit)])
+        == (byte / 2.pow(bit) % 2 == 1)
+    }
+  }
+}
+
+test "a pace that's cut below the timer beats on the next tick" {
+  var state = State.new(1, 9, 1)
+  for _ in 0..5 { expect not state.count_tick() }
+  state.set(pace_cell, 2)
+  expect List.filled_by(4, _ => state.count_tick()) == [true, false, true, false]
+}
+
+// A designer's recorded presses only fit the game while the dice stay the same.
+test "a seed always gives the same rolls" {
+  var state = State.new(1, 1, 1)
+  expect List.filled_by(6, _ => state.roll(100)) == [50, 37, 91, 17, 70, 85]
+}
