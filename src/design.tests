@@ -49,3 +49,67 @@ test "mistakes name their line" {
   expect complaint(top + "shape s dot 0 0\nline 1 0 0")
     == "line 7: a stroke has to follow `art` or another stroke"
 }
+
+test "the defaults are those in README.md" {
+  written_out = "crystal 1000 2000\nrise 40\nfall 100\nlag 10\nlives 3\nseed 1\npace 25"
+  expect parse(top) == parse(top + written_out)
+}
+
+test "no setting can be given twice" {
+  line = each(
+    "screen 1 1",
+    "pins 2",
+    "crystal 1 2",
+    "rise 1",
+    "fall 1",
+    "lag 1",
+    "supply 1",
+    "lives 1",
+    "pace 1",
+    "seed 1",
+  )
+  expect complaint("{line}\n{line}") == "line 2: `{line.cut(' ').0}` is given twice"
+}
+
+test "the largest screen and package are kept as they're given" {
+  design = parse("screen 32767 32766\npins 65535")
+  expect (design.screen, design.pins) == (Area { right: 32_767, bottom: 32_766 }, 65_535)
+}
+
+// Each number goes in place of the N.
+const ranges: List<(Text, Int, Int)> = [
+  ("screen N 1\npins 2", 1, 32_767),
+  ("screen 1 N\npins 2", 1, 32_767),
+  ("screen 1 1\npins N", 2, 65_535),
+  (top + "crystal N 65535", 0, 65_534),
+  (top + "crystal 7 N", 8, 65_535),
+  (top + "rise N", 0, 65_535),
+  (top + "fall N", 0, 65_535),
+  (top + "lag N", 0, 49),
+  (top + "supply N", 0, 65_535),
+  (top + "lives N", 1, 255),
+  (top + "pace N", 1, 255),
+  (top + "seed N", 1, 65_535),
+  (top + "cell b N", 0, 255),
+  (top + "line N 0 0", 1, 255),
+  (top + "cut N 0 0", 1, 255),
+  (top + "shape s dot N 0", -32_767, 32_767),
+  (top + "shape s dot 0 N", -32_767, 32_767),
+  (top + "digit d a 0 0 N", 12, 255),
+  (top + "move beat | a has N | stop", 0, 7),
+  (top + "move beat | a in 1 N | stop", 0, 255),
+  (top + "move beat || a = N", 0, 255),
+  (top + "move beat || a roll N", 1, 256),
+]
+
+test "each number is accepted at the ends of its range, and refused just beyond them" {
+  (text, low, high) = each(ranges)
+  for number in [low, high] {
+    expect complaint(text.replace("N", "{number}")) == "accepted"
+  }
+
+  for number in [low - 1, high + 1] {
+    expect complaint(text.replace("N", "{number}"))
+      .ends_with("from {low} to {high}, but found `{number}`")
+  }
+}
