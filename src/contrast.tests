@@ -118,3 +118,9 @@ test "the readings match a plain version that keeps every tick" (
   (readings, seen) = watch_slides(slides, rise_ms, fall_ms)
   expect readings == List.filled_by(8, shape => plain_reading(seen, shape))
 }
+
+test "a trail is over 10 points darker than its ghost, and not just 10" {
+  var ticks: List<Ticks> = [4, 4, 4]
+  count_trails(edit ticks, [false, false, true], [1500, 1501, 9000], [500, 500, 500])
+  expect ticks == [0, 5, 0]
+}

@@ -157,3 +157,64 @@ test "a film that can't be saved" with scenarios {
       == refusal(3, "no/out.gif: no such file or folder")
   })
 }
+
+// The shapes are named s0, s1 and so on.
+fn crowd(shapes: Int, pins: Int) -> Text {
+  lines = List.filled_by(shapes, at => "shape s{at} nothing 0 0\n")
+  "screen 1 1\npins {pins}\nart nothing\n" + lines.join("")
+}
+
+test "the chart and the report give each shape the same crossing, and no other shape has it"
+    with scenarios {
+  with_tool(() => {
+    (shapes, pins, rows) = each((7, 8, 1), (11, 7, 3), (20, 9, 4), (56, 15, 7))
+    write_file("crowd", crowd(shapes, pins))
+    write_file("presses", "0 end")
+    chart =
+      run_command("wire crowd").stdout.lines()[3..].map(line => line.words().map(word => "{word}"))
+    expect chart.all(line => line.size == 1 + rows) and rows + chart.size <= pins
+    expect chart.flat_map(line => line[1..].filter(name => name != "-"))
+      == List.filled_by(shapes, at => "s{at}")
+    listed = run_command("play crowd presses").stdout
+      .lines()[7..]
+      .map(line => line.words().list()[..3].join(" "))
+    expect listed == List.filled_by(shapes, at => "s{at} R{at % rows + 1} C{at / rows + 1}")
+  })
+}
+
+test "both commands take a full grid and refuse one more shape, wherever the pins are given"
+    with scenarios {
+  with_tool(() => {
+    command = each("wire crowd", "play crowd presses")
+    (design_pins, option) = each((17, ""), (2, " --pins 17"), (99, " --pins 17"))
+    write_file("presses", "0 end")
+    write_file("crowd", crowd(72, design_pins))
+    expect run_command(command + option).stdout
+      .contains("72 shapes on 8 rows and 9 columns, using 17 pins")
+    write_file("crowd", crowd(73, design_pins))
+    expect run_command(command + option)
+      == refusal(1, "73 shapes are too many for 17 pins, whose wires cross at most 72 times")
+  })
+}
+
+test "the log has every catch and miss of a busy tick" with scenarios {
+  with_tool(() => {
+    write_file(
+      "busy",
+      "screen 1 1\npins 2\nbutton hit\nbutton drop\nmove hit || catch\nmove drop || miss",
+    )
+    write_file("presses", "0 hit\n1 drop\n20 hit\n20 drop\n20 hit\n20 drop\n20 hit\n20 end")
+    expect run_command("play busy presses --log").stdout.lines()[..3] == [
+      "      0 ms  catch miss  02 01 00 01 00 01 19 00 00 00 00 00 00 00 00 00",
+      "     20 ms  catch catch miss miss  00 03 00 01 00 01 19 00 00 00 00 00 00 00 00 00",
+      "Game    3 catches and 3 misses in 20 ms: score 3, game over",
+    ]
+  })
+}
+
+test "a still can be of the run's last tick" with scenarios {
+  with_tool(() => {
+    write_file("presses", "200 end")
+    expect run_command("play juggle presses --still 219").stdout.starts_with("At 200 ms\n")
+  })
+}

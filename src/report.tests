@@ -37,3 +37,10 @@ test "each shape's line has its own readings" {
     "s3     R1   C4           -      -      2000  100.0%         -     0.0%         0",
   ]
 }
+
+expect report_lines([sharp])[1] == "Scan    1/1 duty and 1/2 bias, from 3000 mV"
+
+test "the score is the state's, which rolls over while the catches go on" {
+  expect game_summary(5, Tally { catches: 10_000 }, State.new(1, 1, 1)).lines()[0]
+    == "Game    10,000 catches and 0 misses in 100 ms: score 0, 1 life left"
+}
