@@ -42,3 +42,54 @@ test "repainting what changed is the same as painting afresh" (frames: List<[Dar
     }
   }
 }
+
+test "a shape darkens the scenery behind it, and keeps its tint" {
+  var canvas = Canvas.new(design.parse("""
+    screen 2 1
+    pins 2
+    art block
+      fill 0 0  1 0  1 1  0 1
+    shape over block 0 0
+    print red block 0 0
+    print red block 1 0
+    """))
+  _ = canvas.paint([4000])
+  expect canvas.pixels == [3 * shades + 14, 3 * shades]
+}
+
+// Returns the digit's solid pixels as #, and leaves out its edges and shadows.
+fn drawn_digit(value: Int) -> List<Text> {
+  plan = design.parse("screen 12 20\npins 8\ndigit d {value} 2 2 16")
+  var canvas = Canvas.new(plan)
+  _ = canvas.paint(
+    plan.shapes.map(shape => Darkness(if plan.start.meets(shape.conditions) { 10_000 } else { 0 }))
+  )
+  canvas.pixels.chunks(12)
+    .map(row => row.map(pixel => if pixel == darkest_shade { "#" } else { "." }).join(""))
+}
+
+test "a digit's segments are where a reader expects them" {
+  (two, four, seven) = (drawn_digit(2), drawn_digit(4), drawn_digit(7))
+  expect List.filled_by(20, y => "{two[y]} {four[y]} {seven[y]}") == [
+    "............ ............ ............",
+    "....####.... ............ ....####....",
+    "....####.... ............ ....####....",
+    "............ ............ ............",
+    ".........##. .##......##. .........##.",
+    ".........##. .##......##. .........##.",
+    ".........##. .##......##. .........##.",
+    ".........##. .##......##. .........##.",
+    "............ ............ ............",
+    "....####.... ....####.... ............",
+    "....####.... ....####.... ............",
+    "............ ............ ............",
+    ".##......... .........##. .........##.",
+    ".##......... .........##. .........##.",
+    ".##......... .........##. .........##.",
+    ".##......... .........##. .........##.",
+    "............ ............ ............",
+    "....####.... ............ ............",
+    "....####.... ............ ............",
+    "............ ............ ............",
+  ]
+}

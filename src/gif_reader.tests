@@ -37,6 +37,9 @@ pub fn frames(file: [u8]) -> List<Frame> {
   expect file.starts_with("GIF89a") and file[10] == 0xf7
   screen_width = number_at(file, 6)
   var screen = List.filled(screen_width * number_at(file, 8), u8(255)), found = List<Frame>()
+
+  // The palette is followed by a count of loops, in which 0 is for ever.
+  expect file[13 + 768..13 + 768 + 19] == concat([[0x21, 0xff, 11], "NETSCAPE2.0", [3, 1, 0, 0, 0]])
   var at = 13 + 768 + 19
   while file[at] != 0x3b {
     expect file[at..at + 4] == [0x21, 0xf9, 4, 5] and file[at + 7..at + 9] == [0, 0x2c]
