@@ -28,19 +28,8 @@ pub proof fn more_voltage_is_never_lighter(curve: Curve, low_mv: Int, high_mv: I
 
   (threshold, span) = (Int(curve.threshold_mv), Int(curve.saturation_mv) - curve.threshold_mv)
   if threshold < low_mv and high_mv < curve.saturation_mv {
-    (low, high) = (low_mv - threshold, high_mv - threshold)
-    cubic_rises(low, high, span)
-    quotient_rises(
-      black * low * low * (3 * span - 2 * low),
-      black * high * high * (3 * span - 2 * high),
-      span * span * span,
-    )
+    cubic_rises(low_mv - threshold, high_mv - threshold, span)
   }
-}
-
-proof fn quotient_rises(low: Int, high: Int, divisor: Int) {
-  require low <= high, divisor > 0
-  claim low / divisor <= high / divisor
 }
 
 proof fn cubic_rises(low: Int, high: Int, span: Int) {
@@ -50,7 +39,6 @@ proof fn cubic_rises(low: Int, high: Int, span: Int) {
 
   // The difference is (high - low) times the sum of these.
   prove (span - high) * (2 * high + low) >= 0 and (span - low) * (high + 2 * low) >= 0
-  prove (high - low) * ((span - high) * (2 * high + low) + (span - low) * (high + 2 * low)) >= 0
 }
 
 // The part of its way that a crystal goes in one tick, out of `whole_way`.

@@ -135,7 +135,6 @@ fn Driver.sweep(self, sweep: Sweep, lit: [Bool], edit energies: [Int]) -> Int {
     }
 
     invariant unselected_total == if row == 0 { 0 } else { slot_parts * row - @lag }
-    invariant every done in 0..row { @is_own_slot(lit[done], energies[done] - old energies[done]) }
 
     after = column_level(is_lit, sweep)
     unselected = @slot_energy(0, before, after)

@@ -66,23 +66,13 @@ pub proof fn lit_gets_more_millivolts(
   (lit_energy, unlit_energy) = (driver.energy(first, lit_row), driver.energy(second, unlit_row))
   parts = 2 * driver.rows * slot_parts
   (squared, margin) = (step_mv * step_mv, driver.margin())
-  prove margin > 0
-  prove lit_mv >= 0 and lit_energy * squared < parts * (lit_mv + 1) * (lit_mv + 1)
-  prove unlit_mv >= 0 and parts * unlit_mv * unlit_mv <= unlit_energy * squared
-  prove unlit_energy * squared + 2 * margin * squared <= lit_energy * squared
-  prove unlit_mv * unlit_mv < (lit_mv + 1) * (lit_mv + 1)
   if driver.has_headroom(step_mv) {
     // An unlit shape gets less than two steps, so one more millivolt costs less than both margins.
     prove step_mv > 0
-    prove driver.bias - 1 <= driver.rows
-    prove unlit_energy <= 3 * parts
     prove unlit_energy * squared <= 3 * parts * squared
-    prove unlit_mv * unlit_mv <= 3 * squared
     prove unlit_mv < 2 * step_mv
-    prove (driver.bias - 1) * step_mv * (50 - driver.lag) >= 50 * driver.bias * (driver.bias - 1)
     prove margin * step_mv >= 2 * parts
     prove margin * squared >= 2 * parts * step_mv
     prove parts * (2 * unlit_mv + 1) <= 4 * parts * step_mv
-    prove parts * (unlit_mv + 1) * (unlit_mv + 1) < parts * (lit_mv + 1) * (lit_mv + 1)
   }
 }

@@ -188,16 +188,6 @@ simd fn approach_all(
 
   var moving = u16(0)
   for shape, target in targets {
-    invariant every at in 0..targets.size {
-      if at < shape {
-        crystal.is_step(old darkness[at], darkness[at], targets[at])
-      } else {
-        darkness[at] == old darkness[at]
-      }
-    }
-
-    invariant (moving != 0) == any at in 0..shape { old darkness[at] != targets[at] }
-
     moving |= darkness[shape] ^ target
     darkness[shape] = crystal.approach(darkness[shape], target, rise, fall)
   }

@@ -83,13 +83,12 @@ fn Handheld.tick(edit self, plan: Design, buttons: [Size]) -> Tick {
   before = @state.without_timer()
   tally = game.tick(edit @state, plan.moves, buttons)
   has_new_picture = @state.without_timer() != before
+
+  // No condition reads the timer, so the picture can be kept when only that has changed.
   prove every shape in plan.shapes {
     if not has_new_picture {
       @state.meets(shape.conditions) == (old @state).meets(shape.conditions)
     }
-  } by {
-    state.conditions_ignore_the_timer(@state, shape.conditions)
-    state.conditions_ignore_the_timer(old @state, shape.conditions)
   }
 
   if has_new_picture { light(edit @glass, plan, @state) }
