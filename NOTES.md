@@ -4,6 +4,7 @@
 - **Does "sixteen bytes" cover the screen?** I took it to mean the game alone: lives, score, dice, beat timer and the designer's cells. How dark each crystal is belongs to the glass, which the game can't read.
 - **What do the pins count?** I took them to be row wires and column wires together, one pin each. Buttons and power use none of them.
 - **Is the game played live?** I took "some button presses" to be a file of timed presses, so a run always comes out the same.
+- **Should a supply be refused if it's too weak to tell lit from unlit?** Rule 6 always holds in the driver's steps, but voltages are whole millivolts. So lit and unlit can tie with a tiny `supply` or a `lag` near 49, and a `supply` below the bias's divisor drives nothing. The brief only refuses too many shapes, so such a design is played, and the report shows its poor contrast.
 
 ## Rules that must always hold
 1. Every shape gets a wire crossing of its own, on pins that the design has.
@@ -21,6 +22,7 @@
 - In a tick, the presses come first and then the beat, so a press on the beat's own tick is in time. The picture follows both.
 - Cells wrap around at 256, and the score at 10,000. A `pace` that a move sets to 0 acts as 1.
 - The last life ends the game at once, even partway through a move. The glass is still scanned until the run ends.
+- `Worst` leaves out shapes that were always lit or never, and names the first in a tie.
 - Shapes may overlap, and the darkest shows. Whatever is off the screen isn't drawn, but still takes a crossing.
 - Frames have 36 shades, and the film loops. It has to go to a file that isn't one of the inputs.
 - A number outside its range is refused, with the range in the message. Pins, millivolts and time constants go up to 65,535, sizes and coordinates to 32,767, pens and digit heights to 255, and the time of a press to 2^32 - 1 ms.

@@ -84,18 +84,32 @@ The presses are a line each, in order, such as `1500 swap` for a press at 1500 m
 
 ## What's proved
 
+**The wiring**
 - No two shapes get the same crossing, and the rows and columns fit the pins.
 - A number of shapes is refused exactly when no split of the pins has enough crossings. Otherwise it gets the fewest rows that will do.
-- Each tick leaves the same sixteen bytes, catches and misses as it would with no screen at all, so a ghost can't cost a life. The loop that hands each tick its presses is only tested.
-- A tick takes one life for each miss that it reports, and never gives one. It has no miss unless the beat or a button that was pressed has a move with `miss`. With no lives left, the state never changes.
-- Scanning a column gives every lit shape more squared voltage than any unlit one, in any picture.
-- A crystal's step moves it toward its target unless it's there, and never past it.
 
-Those are about calls that return. Overflow and indexes are checked at run time where the compiler can't rule a fault out.
+**The game**
+- A ghost can't cost a life. Each tick of a run gets all of its own presses, in order, and leaves the same state, catches and misses as it would with no screen at all. Those are what the log and the `Game` and `State` lines are made from. Reading the presses from their file, choosing the ticks to log and wording the lines are only tested.
+- The state is sixteen bytes and nothing else.
+- A tick takes one life for each miss that it reports, and never gives one. It has no miss unless the beat or a button that was pressed has a move with `miss`, and a move is only made when its conditions hold. With no lives left, the state never changes. That every move which is due does get made, and what each condition and action means, are only tested.
+
+**The glass**
+- The driver's sums are those of a waveform, made of its own row and column levels, whose two sweeps leave no net voltage on any crystal. That the levels are the textbook ones is only tested.
+- On every tick, the lit shapes are just those whose conditions hold in the state that the tick leaves. Each crystal has the RMS voltage of its own crossing in a scan of that picture, rounded down to a millivolt, so skipping an unchanged column never leaves a stale one.
+- Every lit shape gets more squared voltage than any unlit one, counted in the driver's steps, each of which is the supply over the bias's divisor.
+- Across the whole glass, a lit shape never gets fewer millivolts than an unlit one, nor heads for a lighter shade. It gets more millivolts whenever `step in mV × (50 - lag) >= 50 × the bias's divisor`. Below that the two can tie, as they do with `supply 0`. That the default glass meets this is tested, on every number of rows.
+- On every tick, each crystal gets at least 0.01% nearer to the shade that its voltage calls for unless it's there, and never passes it. More voltage never calls for a lighter shade. How fast it moves, and the exact curve, are only tested.
+
+**The report**
+- The shape that's chosen for `Worst` is the first with the lowest contrast. Measuring the contrasts and printing the name are only tested.
+
+Those are about calls that return, and the ones about a run are for the callbacks that this program passes. Overflow, indexes and the sizes of lists are checked at run time where the compiler can't rule a fault out.
 
 ## What's only tested
 
-- Reading designs and presses, including damaged ones, and what each condition and action does.
-- That the scan's sums match a waveform with no net voltage, and that each shape's darkness on each tick matches a plain simulation that skips no work. That covers the code that takes shapes to their crossings and voltages to their crystals.
-- The report, the drawing and the GIF, which a separate reader decodes.
+- Reading designs and presses, including damaged ones, each default, and both ends of the ranges of a design's numbers.
+- The table of moves, against a plain version on generated tables.
+- That a design's settings reach the glass, that a trimmed supply is the nearest to the exact one, and that each shape's darkness on each tick matches a plain simulation that skips no work.
+- The report's readings, against a plain version that keeps every tick.
+- What the commands print and refuse, the drawing, and the GIF, which a separate reader decodes.
 - The built program, on a run of 49 days and on 250,000 shapes.
