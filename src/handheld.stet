@@ -113,6 +113,7 @@ pub fn Handheld.play<E>(
   claim if succeeds { tell.calls.size == script.last_tick + 1 }
   claim before tell(number, tick, now, _) {
     number == tell.calls.size
+      and Handheld.tick.calls.size == number + 1
       and now.state == screenless_state(start, plan.moves, script, number + 1)
       and shows(now.glass, plan, now.state)
       and tick.tally == screenless_tally(start, plan.moves, script, number)
@@ -123,7 +124,7 @@ pub fn Handheld.play<E>(
     invariant @state == screenless_state(start, plan.moves, script, number)
     invariant is_screenless_total(total, start, plan.moves, script, number)
     invariant shows(@glass, plan, @state)
-    invariant tell.calls.size == number
+    invariant tell.calls.size == number and Handheld.tick.calls.size == number
     invariant 0 <= next_press <= script.presses.size
     invariant every at, press in script.presses { (at < next_press) == (press.tick < number) }
 
