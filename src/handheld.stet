@@ -125,25 +125,9 @@ pub fn Handheld.play<E>(
     invariant is_screenless_total(total, start, plan.moves, script, number)
     invariant shows(@glass, plan, @state)
     invariant tell.calls.size == number and Handheld.tick.calls.size == number
-    invariant 0 <= next_press <= script.presses.size
-    invariant every at, press in script.presses { (at < next_press) == (press.tick < number) }
+    invariant script.starts_at(number, next_press)
 
-    buttons.clear()
-    while script.presses.get(next_press) is some(press) and press.tick == number {
-      invariant 0 <= next_press <= script.presses.size
-      invariant every at, other in script.presses {
-        if at < next_press { other.tick <= number } else { other.tick >= number }
-      }
-
-      invariant buttons == script.presses[..next_press]
-        .filter(other => other.tick == number)
-        .map(other => other.button)
-
-      buttons.push(press.button)
-      next_press += 1
-    }
-
-    prove buttons == script.buttons_at(number)
+    script.gather(number, edit next_press, edit buttons)
     tick = @tick(plan, buttons)
     total.catches += tick.tally.catches
     total.misses += tick.tally.misses

@@ -25,6 +25,32 @@ pub spec fn Script.buttons_at(self, tick: Int) -> [Size] {
   @presses.filter(press => press.tick == tick).map(press => press.button)
 }
 
+// Just the presses before `next_press` are earlier than this tick.
+pub spec fn Script.starts_at(self, tick: Int, next_press: Int) -> Bool {
+  0 <= next_press <= @presses.size
+    and every at, press in @presses { (at < next_press) == (press.tick < tick) }
+}
+
+// Fills `buttons` with a tick's presses, and moves `next_press` past them.
+pub fn Script.gather(self, tick: Int, edit next_press: Int, edit buttons: List<Size>) {
+  proved require @starts_at(tick, next_press)
+  claim buttons == @buttons_at(tick) and @starts_at(tick + 1, next_press)
+
+  buttons.clear()
+  while @presses.get(next_press) is some(press) and press.tick == tick {
+    invariant 0 <= next_press <= @presses.size
+    invariant every at, other in @presses {
+      if at < next_press { other.tick <= tick } else { other.tick >= tick }
+    }
+
+    invariant buttons
+      == @presses[..next_press].filter(other => other.tick == tick).map(other => other.button)
+
+    buttons.push(press.button)
+    next_press += 1
+  }
+}
+
 pub fn parse(text: Str, buttons: [Text]) -> Script fails Mistake {
   var presses = List<Press>(), latest_ms = 0, has_ended = false
   words.each_line(text, (edit line) => {
