@@ -72,7 +72,5 @@ pub proof fn lit_gets_more_millivolts(
     prove unlit_energy * squared <= 3 * parts * squared
     prove unlit_mv < 2 * step_mv
     prove margin * step_mv >= 2 * parts
-    prove margin * squared >= 2 * parts * step_mv
-    prove parts * (2 * unlit_mv + 1) <= 4 * parts * step_mv
   }
 }

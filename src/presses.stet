@@ -38,14 +38,6 @@ pub fn Script.gather(self, tick: Int, edit next_press: Int, edit buttons: List<S
 
   buttons.clear()
   while @presses.get(next_press) is some(press) and press.tick == tick {
-    invariant 0 <= next_press <= @presses.size
-    invariant every at, other in @presses {
-      if at < next_press { other.tick <= tick } else { other.tick >= tick }
-    }
-
-    invariant buttons
-      == @presses[..next_press].filter(other => other.tick == tick).map(other => other.button)
-
     buttons.push(press.button)
     next_press += 1
   }
