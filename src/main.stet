@@ -66,6 +66,9 @@ fn still_ticks(times_ms: [u32], script: Script) -> Set<Int> fails Failure {
 }
 
 fn save_film(game: Session, path: Path, inputs: [Path], print: fn([u8]) fails io.Error) {
+  // Any other way of printing ends the program if the pipe is closed, with the film unsaved.
+  claim never uses Stdout except [io.write_stdout]
+
   for input in inputs {
     if io.is_same_file(path, input) {
       fail Failure { trouble: :bad_input, message: "--film would overwrite an input" }
