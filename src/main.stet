@@ -65,7 +65,8 @@ fn still_ticks(times_ms: [u32], script: Script) -> Set<Int> fails Failure {
   Set.of(ticks)
 }
 
-fn save_film(game: Session, path: Path, inputs: [Path], print: fn([u8]) fails io.Error) {
+// The film is finished and saved even if the text can't be printed, as after `| head`.
+fn save_film(game: Session, path: Path, inputs: [Path]) {
   // Any other way of printing ends the program if the pipe is closed, with the film unsaved.
   claim never uses Stdout except [io.write_stdout]
 
@@ -75,7 +76,16 @@ fn save_film(game: Session, path: Path, inputs: [Path], print: fn([u8]) fails io
     }
   }
 
-  io.save_with(path, record => game.play(print, record))
+  var print_failure: io.Error? = none
+  io.save_with(path, record => game.play(text => print_if_able(text, edit print_failure), record))
+  if print_failure is some(failure) { fail failure }
+}
+
+// Prints nothing after the first failure, so that the text never has a gap in it.
+fn print_if_able(text: [u8], edit failure: io.Error?) {
+  if failure is none {
+    io.write_stdout(text) catch e { failure = e }
+  }
 }
 
 fn run(options: Options, print: fn([u8]) fails io.Error) {
@@ -97,7 +107,7 @@ fn run(options: Options, print: fn([u8]) fails io.Error) {
       }
 
       match play.film {
-        some(film) => save_film(game, film.path(), [design_file.path(), presses_file.path()], print)
+        some(film) => save_film(game, film.path(), [design_file.path(), presses_file.path()])
         none => game.play(print, _ => {})
       }
     }

@@ -7,7 +7,8 @@ set -eu
 printf 'screen 99 99\npins 400\nart dot\nline 90 50 50\nshape big dot 0 0\n' > plain
 { cat plain; printf 'pace 1\nmove beat || catch\n'; } > busy
 { cat plain; seq -f 'shape s%g dot 900 0' 20000; } > crowded
-echo '600000 end' > presses
+echo '600000 end' > long
+echo '9000 end' > short
 stills=$(seq -f '--still %g' 0 20 9000)
 
 # Runs `play` with a film, over an earlier one, and saves the exit code.
@@ -25,7 +26,7 @@ expect_film_and_complaint() {
 }
 
 # Whatever is being printed, and whenever that fails, the film is the same and the loss is reported.
-for arguments in 'busy presses --log' "plain presses $stills" 'crowded presses'; do
+for arguments in 'busy long --log' "plain short $stills" 'crowded short'; do
   play $arguments > /dev/null
   [ "$(cat code)" = 0 ]
   mv out.gif whole.gif
