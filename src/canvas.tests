@@ -93,3 +93,29 @@ test "a digit's segments are where a reader expects them" {
     "............ ............ ............",
   ]
 }
+
+test "red that's printed on green shows" {
+  canvas = Canvas.new(design.parse("""
+    screen 2 1
+    pins 2
+    art block
+      fill 0 0  2 0  2 1  0 1
+    print green block 0 0
+    print red block 1 0
+    """))
+  expect canvas.pixels.map(pixel => color_of(pixel)) == [ink_color(:green), ink_color(:red)]
+}
+
+test "the soft edge of a print leaves no pale ring in solid ink" {
+  canvas = Canvas.new(design.parse("""
+    screen 12 12
+    pins 2
+    art block
+      fill 0 0  12 0  12 12  0 12
+    art dot
+      line 9 0 0
+    print red block 0 0
+    print green dot 6 6
+    """))
+  expect Set.of(canvas.pixels) == Set.of([3 * shades, 6 * shades])
+}
