@@ -119,3 +119,27 @@ test "the soft edge of a print leaves no pale ring in solid ink" {
     """))
   expect Set.of(canvas.pixels) == Set.of([3 * shades, 6 * shades])
 }
+
+data Blot { ink: Ink, x: Int where 0 <= it <= 8, width: Int where 1 <= it <= 9 }
+
+fn printed(blots: [Blot]) -> List<u8> {
+  var text = "screen 8 4\npins 2\n"
+  for at, blot in blots {
+    text.add("art a{at}\nline {blot.width} 0 0\nprint {blot.ink.name} a{at} {blot.x} 2\n")
+  }
+
+  Canvas.new(design.parse(text)).pixels
+}
+
+// Returns 0 for the bare reflector, and 3 for solid ink of either color.
+fn inkiness(pixel: u8) -> Int { [0, 1, 2, 3, 1, 2, 3][Int(pixel) / shades] }
+
+test "a print never takes ink away, and shows wherever it's as strong as what's below" (
+  earlier: List<Blot>,
+  last: Blot,
+) {
+  (below, alone) = (printed(earlier), printed([last]))
+  for at, pixel in printed(earlier + [last]) {
+    expect pixel == if inkiness(alone[at]) >= inkiness(below[at]) { alone[at] } else { below[at] }
+  }
+}
