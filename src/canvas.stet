@@ -32,6 +32,11 @@ fn Color.toward(self, other: Color, part: Int, whole: Int) -> Color {
   }
 }
 
+// Returns 0 for the bare reflector.
+fn ink_strength(pixel: Int) -> Int {
+  if pixel < shades { 0 } else { (pixel / shades - 1) % ink_strengths + 1 }
+}
+
 fn color_of(pixel: Int) -> Color {
   require 0 <= pixel < colors
 
@@ -40,7 +45,7 @@ fn color_of(pixel: Int) -> Color {
     reflector
   } else {
     ink = Ink.all[(tint - 1) / ink_strengths]
-    reflector.toward(ink_color(ink), (tint - 1) % ink_strengths + 1, ink_strengths)
+    reflector.toward(ink_color(ink), ink_strength(pixel), ink_strengths)
   }
 
   light = crystal.reflectance(u16(crystal.black * shade / darkest_shade))
@@ -100,7 +105,9 @@ pub fn Canvas.new(plan: Design) -> Canvas {
         strength = (covered * ink_strengths + art.full_coverage / 2) / art.full_coverage
         if strength == 0 { continue }
         edit pixel = scenery[screen.index(x, y)]
-        pixel = max(pixel, u8((Int(print.ink) * ink_strengths + strength) * shades))
+        if strength >= ink_strength(pixel) {
+          pixel = u8((Int(print.ink) * ink_strengths + strength) * shades)
+        }
       }
     }
   }
