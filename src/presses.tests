@@ -26,3 +26,8 @@ test "mistakes name their line" {
   expect complaint("5 left,right") == "line 1: expected the end of the line, but found `,`"
   expect complaint("5 end\n6 left") == "line 2: nothing can come after `end`"
 }
+
+test "a comment doesn't swallow the presses after it when lines end with a bare CR" {
+  expect parse("# A good game\r20 left\r40 end\r", two_buttons)
+    == Script { presses: [Press { tick: 1, button: 0 }], last_tick: 2 }
+}
