@@ -39,6 +39,7 @@ test "a digit is seven shapes, and is blank above 9" {
 test "mistakes name their line" {
   expect complaint("") == "line 1: a design needs `screen` and `pins`"
   expect complaint("screen 1 1\n\nlives 2") == "line 3: a design needs `screen` and `pins`"
+  expect complaint("screen 1 1\r\rlives 2") == "line 3: a design needs `screen` and `pins`"
   expect complaint(top + "pins 9") == "line 6: `pins` is given twice"
   expect complaint(top + "sprite x") == "line 6: a line can't start with `sprite`"
   expect complaint(top + "fill 0 0 1 1")
