@@ -26,4 +26,5 @@
 - Shapes may overlap, and the darkest shows. Whatever is off the screen isn't drawn, but still takes a crossing.
 - Where prints overlap, the later one shows, except where its soft edge is fainter than the ink below.
 - Frames have 36 shades, and the film loops. It has to go to a file that isn't one of the inputs.
+- Both files are UTF-8, and their lines may end with LF, CR LF or CR.
 - A number outside its range is refused, with the range in the message. Pins, millivolts and time constants go up to 65,535, sizes and coordinates to 32,767, pens and digit heights to 255, and the time of a press to 2^32 - 1 ms.

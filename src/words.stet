@@ -9,9 +9,15 @@ pub Mistake is Shown {
 
 pub type Words { line: Int, items: List<Text>, at: Size = 0 }
 
+// A line may end with LF, CR LF or CR. This makes them all LF.
+fn with_plain_endings(text: Str) -> Text { text.replace("\r\n", "\n").replace("\r", "\n") }
+
+pub fn line_count(text: Str) -> Size { with_plain_endings(text).lines().size }
+
 // Calls `read` for each line that has a word, and fails if it leaves any unread.
 pub fn each_line(text: Str, read: fn(edit Words) fails Mistake) fails Mistake {
-  for index, line in text.trim_prefix("\u{feff}").lines() {
+  plain = with_plain_endings(text.trim_prefix("\u{feff}"))
+  for index, line in plain.lines() {
     (content, _) = line.cut('#')
     spaced = content.replace("|", " | ").replace(",", " , ")
     var words = Words { line: index + 1, items: spaced.words().map(word => "{word}") }
