@@ -29,3 +29,14 @@ code=0
 "$PROGRAM" wire crowded 2> err || code=$?
 [ "$code" = 1 ]
 grep -q '250,001 shapes are too many for 1,000 pins' err
+
+# A traced outline of 4,000 corners, and 600 lines of hatching, on a full HD screen.
+awk 'BEGIN {
+  print "screen 1920 1080\npins 2\nart backdrop"
+  printf "fill"
+  for (i = 0; i < 4000; i++) printf " %d %d", 960 + 950 * cos(i / 636.6), 540 + 530 * sin(i / 636.6)
+  print ""
+  for (x = -1080; x < 1920; x += 5) print "cut 1", x, 0, x + 1080, 1080
+  print "print green backdrop 0 0"
+}' > traced
+timeout 20 "$PROGRAM" play traced brief --film traced.gif > out
