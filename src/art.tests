@@ -1,3 +1,6 @@
+import random
+import tasks
+
 const screen = Area { right: 8, bottom: 4 }
 
 fn stroke(tool: Tool, points: [(Int, Int)]) -> Stroke {
@@ -52,4 +55,75 @@ test "the longest and widest line is clipped to the screen" {
 test "any figure stays on the screen" (drawn: Figure) {
   sprite = drawn.sprite(screen)
   expect sprite.area.overlap(screen) == sprite.area
+}
+
+// The work may grow with the pixels that are covered and the length of the outline, but not with
+// the one times the other.
+test "every tool draws a long outline quickly, whichever way it runs" {
+  tool = each(Tool.fill, Tool.line(1), Tool.cut(3))
+  (slant, is_steep) = (each(-600, 0, 600), each(false, true))
+  zigzag = List.filled_by(100, at => {
+    (across, along) = (at * 6 + at % 2 * slant, at % 2 * 600)
+    if is_steep { (across, along) } else { (along, across) }
+  })
+
+  drawn = figure([stroke(:line(1), [(0, 0), (600, 0), (600, 600)]), stroke(tool, zigzag)])
+  sprite = tasks.isolated(limits: tasks.Limits { cpu: :total(1s) }, () => {
+    drawn.sprite(Area { right: 600, bottom: 600 })
+  })
+
+  expect sprite.coverage.size == 600 * 600
+}
+
+// The plain version tries every stroke on every sample of a pixel.
+fn plain_coverage(drawn: Figure, x: Int, y: Int) -> Int {
+  var is_covered = [false; full_coverage]
+  for one in drawn.strokes {
+    spots = one.points.map(point => drawn.spot(point))
+    for sample, edit covered in is_covered {
+      spot = Spot { x: 8 * x + 2 * (sample % 4) + 1, y: 8 * y + 2 * (sample / 4) + 1 }
+      match one.tool {
+        :fill => covered = covered or is_in_polygon(spot, spots)
+        :line(pen) => covered = covered or is_on_path(spot, spots, pen)
+        :cut(pen) => covered = covered and not is_on_path(spot, spots, pen)
+      }
+    }
+  }
+
+  is_covered.count(covered => covered)
+}
+
+fn is_on_path(spot: Spot, spots: [Spot], pen: Pen) -> Bool {
+  for at, to in spots {
+    if is_under_pen(spot, spots[max(at - 1, 0)], to, pen) { return true }
+  }
+
+  false
+}
+
+fn expect_plain_pixels(drawn: Figure) {
+  view = Area { right: 30, bottom: 20 }
+  sprite = drawn.sprite(view)
+  for y in 0..view.bottom {
+    for x in 0..view.right {
+      is_outside =
+        sprite.area.overlap(Area { left: x, top: y, right: x + 1, bottom: y + 1 }).is_empty()
+      covered = if is_outside { 0 } else { Int(sprite.coverage[sprite.area.index(x, y)]) }
+      expect covered == plain_coverage(drawn, x, y)
+    }
+  }
+}
+
+test "strokes near the screen cover the samples that a plain version finds" (seed: u64) {
+  var rng = random.new(seed)
+  strokes = List.filled_by(3, _ => {
+    tool = [Tool.fill, Tool.line(1 + rng.below(9)), Tool.cut(1 + rng.below(9))][rng.below(3)]
+    stroke(tool, List.filled_by(1 + rng.below(6), _ => (rng.below(70) - 20, rng.below(60) - 20)))
+  })
+
+  expect_plain_pixels(figure(strokes))
+}
+
+test "so does a stroke of any size, anywhere" (one: Stroke, origin: Point, is_flipped: Bool) {
+  expect_plain_pixels(Figure { strokes: [one], origin, is_flipped })
 }
