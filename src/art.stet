@@ -57,6 +57,10 @@ pub data Sprite { area: Area, coverage: List<u8> }
 // A place on the screen in eighths of a pixel, so that the samples are at the odd numbers.
 data Spot { x: Int, y: Int }
 
+fn Spot.toward(self, other: Spot, part: Int, whole: Int) -> Spot {
+  Spot { x: @x + (other.x - @x) * part / whole, y: @y + (other.y - @y) * part / whole }
+}
+
 fn Figure.spot(self, point: Point) -> Spot {
   x = if @is_flipped { @origin.x - point.x } else { @origin.x + point.x }
   Spot { x: 8 * x, y: 8 * (@origin.y + point.y) }
@@ -90,20 +94,14 @@ fn is_under_pen(spot: Spot, from: Spot, to: Spot, pen: Pen) -> Bool {
   across * across <= i128(radius_squared * length_squared)
 }
 
-// A spot is inside if a ray from it to the right crosses an odd number of edges.
-fn is_in_polygon(spot: Spot, corners: [Spot]) -> Bool {
-  var from = corners.last() else return false
-  var is_inside = false
-  for to in corners {
-    if (from.y > spot.y) != (to.y > spot.y) {
-      side = (to.x - from.x) * (spot.y - from.y) - (spot.x - from.x) * (to.y - from.y)
-      if (side > 0) == (to.y > from.y) { is_inside = not is_inside }
-    }
+// Returns the first column of samples that's past an edge at height y, which the edge has to cross.
+// A sample that's right on the edge is past it if the edge runs downward.
+fn column_past(from: Spot, to: Spot, y: Int) -> Int {
+  require from.y != to.y
 
-    from = to
-  }
-
-  is_inside
+  (travel, rise) = ((to.x - from.x) * (y - from.y), to.y - from.y)
+  offset = if rise > 0 { travel.ceil_div(rise) } else { (-travel).floor_div(-rise) + 1 }
+  (from.x + offset).floor_div(2)
 }
 
 // Each pixel has a bit for each of its samples.
@@ -125,12 +123,46 @@ fn Stencil.mark(edit self, near: Area, erases: Bool, covers: fn(Spot) -> Bool) {
   }
 }
 
+// Each row of samples is filled from the first edge that it meets to the second, from the third to
+// the fourth, and so on.
+fn Stencil.fill(edit self, corners: [Spot]) {
+  area = reach(corners, 0).overlap(@area)
+  var crossings = List<Int>()
+  for row in 4 * area.top..4 * area.bottom {
+    y = 2 * row + 1
+    crossings.clear()
+    for at, to in corners {
+      from = corners[if at == 0 { corners.size - 1 } else { at - 1 }]
+      if (from.y > y) != (to.y > y) { crossings.push(column_past(from, to, y)) }
+    }
+
+    crossings.sort()
+    for span in crossings.chunks(2) {
+      for column in max(span[0], 4 * area.left)..min(span[1], 4 * area.right) {
+        @samples[@area.index(column / 4, row / 4)] |= u16(1) << (4 * (row % 4) + column % 4)
+      }
+    }
+  }
+}
+
+// A slanting line covers little of the box around it, so it's drawn in short pieces.
+fn Stencil.draw_line(edit self, from: Spot, to: Spot, pen: Pen, erases: Bool) {
+  length = max((to.x - from.x).abs(), (to.y - from.y).abs()) / 8
+  pieces = length / (pen + 4) + 1
+  for piece in 0..pieces {
+    ends = [from.toward(to, piece, pieces), from.toward(to, piece + 1, pieces)]
+
+    // The wider pen allows for ends that aren't on whole pixels.
+    @mark(reach(ends, pen + 2), erases, spot => is_under_pen(spot, from, to, pen))
+  }
+}
+
 fn Stencil.draw(edit self, tool: Tool, spots: [Spot]) {
   match tool {
-    :fill => @mark(reach(spots, 0), false, spot => is_in_polygon(spot, spots))
+    :fill => @fill(spots)
     :line(pen) | :cut(pen) => for at, to in spots {
       from = if at == 0 { to } else { spots[at - 1] }
-      @mark(reach([from, to], pen), tool is :cut(_), spot => is_under_pen(spot, from, to, pen))
+      @draw_line(from, to, pen, tool is :cut(_))
     }
   }
 }

@@ -93,6 +93,22 @@ fn plain_coverage(drawn: Figure, x: Int, y: Int) -> Int {
   is_covered.count(covered => covered)
 }
 
+// A spot is inside if a ray from it to the right crosses an odd number of edges.
+fn is_in_polygon(spot: Spot, corners: [Spot]) -> Bool {
+  var from = corners.last() else return false
+  var is_inside = false
+  for to in corners {
+    if (from.y > spot.y) != (to.y > spot.y) {
+      side = (to.x - from.x) * (spot.y - from.y) - (spot.x - from.x) * (to.y - from.y)
+      if (side > 0) == (to.y > from.y) { is_inside = not is_inside }
+    }
+
+    from = to
+  }
+
+  is_inside
+}
+
 fn is_on_path(spot: Spot, spots: [Spot], pen: Pen) -> Bool {
   for at, to in spots {
     if is_under_pen(spot, spots[max(at - 1, 0)], to, pen) { return true }
