@@ -124,3 +124,36 @@ test "a trail is over 10 points darker than its ghost, and not just 10" {
   count_trails(edit ticks, [false, false, true], [1500, 1501, 9000], [500, 500, 500])
   expect ticks == [0, 5, 0]
 }
+
+// At 1640 ms, `last` is lit again just as it has faded to its lit shade, so no crystal moves.
+test "being lit ends a trail, even on a tick when nothing moves" {
+  var text = """
+    screen 1 1
+    pins 6
+    lag 49
+    rise 0
+    fall 520
+    button on
+    button off
+    cell step
+    cell is_on 1
+    move on  || step += 1, is_on = 1
+    move off || is_on = 0
+    art nothing
+    shape first nothing 0 0 | step > 0
+    shape second nothing 0 0 | step = 0
+    shape last nothing 0 0 | is_on = 1
+
+    """
+  for spare in 0..6 { text.add("shape spare{spare} nothing 0 0 | lives = 0\n") }
+  plan = design.parse(text)
+  script = presses.parse("20 on\n1620 off\n1640 on\n1660 off\n4000 end", plan.buttons)
+  var device = Handheld.new(plan, wiring.assign(9, 6)), meter = Meter.new(9), seen = List<Glass>()
+  _ = device.play(plan, script, (number, tick, now) => {
+    if number == 82 { expect now.glass.lit[2] and not tick.has_moved_crystals }
+    meter.watch(tick, now.glass)
+    seen.push(now.glass)
+  })
+
+  expect meter.readings()[2] == plain_reading(seen, 2)
+}
