@@ -46,6 +46,13 @@ pub fn Meter.readings(self) -> List<Reading> {
 }
 
 pub fn Meter.watch(edit self, tick: Tick, glass: Glass) {
+  // A trail only runs on while its shape is off and still too dark.
+  claim every shape, ticks in @trail_ticks {
+    if ticks > 0 {
+      not glass.lit[shape] and glass.darkness[shape] > glass.targets[shape] + trail_margin
+    }
+  }
+
   if tick.has_new_picture or not @has_begun { @read_voltages(glass) }
   @has_begun = true
 
@@ -74,6 +81,9 @@ simd fn keep_greatest<T: Ordered + Plain>(edit greatest: [T], latest: [T]) {
 
 simd fn count_trails(edit ticks: [Ticks], lit: [Bool], darkness: [Darkness], targets: [Darkness]) {
   require lit.size == ticks.size, darkness.size == ticks.size, targets.size == ticks.size
+  claim every shape, count in ticks {
+    if count > 0 { not lit[shape] and darkness[shape] > targets[shape] + trail_margin }
+  }
 
   for shape, is_lit in lit {
     is_trailing = (not is_lit) & (darkness[shape] > targets[shape] + trail_margin)
