@@ -24,7 +24,11 @@ pub type Meter {
   trail_ticks: List<Ticks>,
   longest_trail_ticks: List<Ticks>,
   has_begun: Bool = false,
+  is_at_rest: Bool = false,
 }
+  claim if @is_at_rest {
+    every ticks in @trail_ticks { ticks == 0 }
+  }
 
 pub fn Meter.new(shapes: Size) -> Meter {
   Meter {
@@ -56,8 +60,14 @@ pub fn Meter.watch(edit self, tick: Tick, glass: Glass) {
   if tick.has_new_picture or not @has_begun { @read_voltages(glass) }
   @has_begun = true
 
-  // The tick before the crystals came to rest had them at their targets, which ended any trail.
-  if not tick.has_moved_crystals { return }
+  // Crystals that are at rest have no trails, and nothing else changes until one moves.
+  if not tick.has_moved_crystals {
+    if not @is_at_rest { @trail_ticks.fill(0) }
+    @is_at_rest = true
+    return
+  }
+
+  @is_at_rest = false
   keep_greatest(edit @darkest, glass.darkness)
   count_trails(edit @trail_ticks, glass.lit, glass.darkness, glass.targets)
   keep_greatest(edit @longest_trail_ticks, @trail_ticks)
@@ -82,7 +92,9 @@ simd fn keep_greatest<T: Ordered + Plain>(edit greatest: [T], latest: [T]) {
 simd fn count_trails(edit ticks: [Ticks], lit: [Bool], darkness: [Darkness], targets: [Darkness]) {
   require lit.size == ticks.size, darkness.size == ticks.size, targets.size == ticks.size
   claim every shape, count in ticks {
-    if count > 0 { not lit[shape] and darkness[shape] > targets[shape] + trail_margin }
+    if count > 0 {
+      not lit[shape] and darkness[shape] > targets[shape] + trail_margin
+    }
   }
 
   for shape, is_lit in lit {
