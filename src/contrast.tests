@@ -67,7 +67,6 @@ fn slideshow(pictures: [u8], rise_ms: u8, fall_ms: u8) -> design.Design {
 data Slide { picture: u8, ticks: Int where 1 <= it <= 40 }
 type Slides = List<Slide> where it.size <= 8
 
-// Returns the meter's readings, and the glass as it was after each tick.
 fn watch_slides(slides: [Slide], rise_ms: u8, fall_ms: u8) -> (List<Reading>, List<Glass>) {
   plan = slideshow(slides.map(slide => slide.picture), rise_ms, fall_ms)
   var text = "", ms = 0
@@ -76,8 +75,14 @@ fn watch_slides(slides: [Slide], rise_ms: u8, fall_ms: u8) -> (List<Reading>, Li
     ms += slide.ticks * presses.tick_ms
   }
 
-  var device = Handheld.new(plan, wiring.assign(8, 6)), meter = Meter.new(8), seen = List<Glass>()
-  _ = device.play(plan, presses.parse("{text}{ms} end", plan.buttons), (_, tick, now) => {
+  watch_run(plan, "{text}{ms} end")
+}
+
+// Returns the meter's readings, and the glass as it was after each tick.
+fn watch_run(plan: design.Design, presses_text: Str) -> (List<Reading>, List<Glass>) {
+  var device = Handheld.new(plan, wiring.assign(plan.shapes.size, plan.pins))
+  var meter = Meter.new(plan.shapes.size), seen = List<Glass>()
+  _ = device.play(plan, presses.parse(presses_text, plan.buttons), (_, tick, now) => {
     meter.watch(tick, now.glass)
     seen.push(now.glass)
   })
@@ -146,14 +151,7 @@ test "being lit ends a trail, even on a tick when nothing moves" {
 
     """
   for spare in 0..6 { text.add("shape spare{spare} nothing 0 0 | lives = 0\n") }
-  plan = design.parse(text)
-  script = presses.parse("20 on\n1620 off\n1640 on\n1660 off\n4000 end", plan.buttons)
-  var device = Handheld.new(plan, wiring.assign(9, 6)), meter = Meter.new(9), seen = List<Glass>()
-  _ = device.play(plan, script, (number, tick, now) => {
-    if number == 82 { expect now.glass.lit[2] and not tick.has_moved_crystals }
-    meter.watch(tick, now.glass)
-    seen.push(now.glass)
-  })
-
-  expect meter.readings()[2] == plain_reading(seen, 2)
+  (readings, seen) = watch_run(design.parse(text), "20 on\n1620 off\n1640 on\n1660 off\n4000 end")
+  expect seen[82].lit[2] and seen[82].darkness == seen[81].darkness
+  expect readings[2] == plain_reading(seen, 2)
 }

@@ -48,11 +48,8 @@ type Draft {
 pub fn parse(text: Str) -> Design fails Mistake {
   var draft = Draft { book: Rulebook.new() }
   words.each_line(text, (edit line) => draft.read(edit line))
-  lacks = Mistake {
-    line: max(words.line_count(text), 1),
-    message: "a design needs `screen` and `pins`",
-  }
-
+  last_line = max(words.line_count(text), 1)
+  lacks = Mistake { line: last_line, message: "a design needs `screen` and `pins`" }
   Design {
     screen: draft.screen else fail lacks,
     pins: draft.pins else fail lacks,
