@@ -5,6 +5,8 @@
 - **What do the pins count?** I took them to be row wires and column wires together, one pin each. Buttons and power use none of them.
 - **Is the game played live?** I took "some button presses" to be a file of timed presses, so a run always comes out the same.
 - **Should a supply be refused if it's too weak to tell lit from unlit?** Rule 6 always holds in the driver's steps, but voltages are whole millivolts. So lit and unlit can tie with a tiny `supply` or a `lag` near 49, and a `supply` below the bias's divisor drives nothing. The brief only refuses too many shapes, so such a design is played, and the report shows its poor contrast.
+- **Are the dice good enough for three rolls in a row?** One roll is fair, and so are two of up to 32 sides, but a third depends on them. With `roll 8`, half of all triples never come up on any seed, so a fruit machine never shows three 2s, 3s, 4s or 5s. Drip's triples of `roll 7` all come up, but some nearly four times as often as others. Mixing the dice better would fit the same two bytes, but would change the game for every file of presses that's been written, so the dice are as they were.
+- **Should `rise` and `fall` be exact time constants?** In each tick a crystal goes 20 / (20 + the constant) of its way, rounded up to 0.01%. An exact fade has 37% left after one constant, and this has 50% with `fall 20`, 40% with the default and 29% with `fall 65535`. An exact one would change every report's `reached` and `trail`.
 
 ## Rules that must always hold
 1. Every shape gets a wire crossing of its own, on pins that the design has.
@@ -19,11 +21,13 @@
 - Shapes fill each column from the top, in the order of the design, so that order decides which shape leaks into which.
 - The bias is 1 over 1 + the square root of the rows, to the nearest. A `supply` is rounded down to a multiple of that divisor.
 - A time counts as the 20 ms tick that holds it, and a run includes the tick of its `end`.
+- The tick at 0 ms counts toward the first beat, so with `pace 25` the beats are at 480 ms, 980 ms and so on.
 - In a tick, the presses come first and then the beat, so a press on the beat's own tick is in time. The picture follows both.
 - Cells wrap around at 256, and the score at 10,000. A `pace` that a move sets to 0 acts as 1.
 - The last life ends the game at once, even partway through a move. The glass is still scanned until the run ends.
-- `Worst` leaves out shapes that were always lit or never, and names the first in a tie.
+- `Worst` leaves out shapes that were always lit or never, and names the first of those that tie as printed.
 - Shapes may overlap, and the darkest shows. Whatever is off the screen isn't drawn, but still takes a crossing.
+- A `fill` that crosses itself leaves a hole where it overlaps, and a `digit` is blank for a value above 9.
 - Where prints overlap, the later one shows, except where its soft edge is fainter than the ink below.
 - Frames have 36 shades, and the film loops. It has to go to a file that isn't one of the inputs.
 - Both files are UTF-8, and their lines may end with LF, CR LF or CR.

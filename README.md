@@ -26,7 +26,7 @@ It exits with 1 if the design or the presses are refused, 2 for a wrong option o
 
 - **lit** is the weakest RMS voltage that the shape had while it was on, and the darkness that it would settle at. **ghost** is the same for the strongest while it was off.
 - **contrast** compares the light that those two return. The best is 10:1.
-- **reached** is the darkest that it really got, and **trail** the longest that it was off but over 10 points darker than its ghost.
+- **reached** is the darkest that it really got, and **trail** the longest that it was off but over 10 points darker than the shade that it was fading to. That shade depends on the shape above it in its column, so it may be lighter than **ghost**, and a shape that was never lit can have a trail.
 
 An unlit shape shows because it shares wires with lit ones, and more so with more rows. Column wires are also slow, so a lit shape leaks into the next row of its column.
 
@@ -91,7 +91,7 @@ The presses are a line each, in order, such as `1500 swap` for a press at 1500 m
 **The game**
 - A ghost can't cost a life. Each tick of a run gets all of its own presses, in order, and leaves the same state, catches and misses as it would with no screen at all. Those are what the log and the `Game` and `State` lines are made from. Reading the presses from their file, choosing the ticks to log and wording the lines are only tested.
 - The state is sixteen bytes and nothing else.
-- A tick takes one life for each miss that it reports, and never gives one. It has no miss unless the beat or a button that was pressed has a move with `miss`, and a move is only made when its conditions hold. With no lives left, the state never changes. That every move which is due does get made, and what each condition and action means, are only tested.
+- A tick takes one life for each miss that it reports, and never gives one. It has no miss unless the beat or a button that was pressed has a move with `miss`, and a move is only made when its conditions hold. With no lives left, the state never changes. When a beat falls, that every move which is due does get made, and what each condition and action means, are only tested.
 
 **The glass**
 - The driver's sums are those of a waveform, made of its own row and column levels, whose two sweeps leave no net voltage on any crystal. That the levels are the textbook ones is only tested.
@@ -102,6 +102,7 @@ The presses are a line each, in order, such as `1500 swap` for a press at 1500 m
 
 **The report**
 - The shape that's chosen for `Worst` is the first with the lowest contrast. Measuring the contrasts and printing the name are only tested.
+- A trail is only counted on while its shape is off and still too dark. That all of it is counted, and that the longest is kept, are only tested.
 
 Those are about calls that return, and the ones about a run are for the callbacks that this program passes. Overflow, indexes and the sizes of lists are checked at run time where the compiler can't rule a fault out.
 
@@ -111,5 +112,6 @@ Those are about calls that return, and the ones about a run are for the callback
 - The table of moves, against a plain version on generated tables.
 - That a design's settings reach the glass, that a trimmed supply is the nearest to the exact one, and that each shape's darkness on each tick matches a plain simulation that skips no work.
 - The report's readings, against a plain version that keeps every tick.
-- What the commands print and refuse, the drawing, and the GIF, which a separate reader decodes.
-- The built program, on a run of 49 days and on 250,000 shapes.
+- The drawing, against a plain version that tries every sample, and how prints overlap.
+- What the commands print and refuse, and the GIF, which a separate reader decodes.
+- The built program, on a run of 49 days, on 250,000 shapes, on detailed art, and with its output cut off during a film.
