@@ -5,7 +5,7 @@
 - **What do the pins count?** I took them to be row wires and column wires together, one pin each. Buttons and power use none of them.
 - **Is the game played live?** I took "some button presses" to be a file of timed presses, so a run always comes out the same.
 - **Should a supply be refused if it's too weak to tell lit from unlit?** Rule 6 always holds in the driver's steps, but voltages are whole millivolts. So lit and unlit can tie with a tiny `supply` or a `lag` near 49, and a `supply` below the bias's divisor drives nothing. The brief only refuses too many shapes, so such a design is played, and the report shows its poor contrast.
-- **Are the dice good enough for three rolls in a row?** One roll is fair, and so are two of up to 32 sides, but a third depends on them. With `roll 8`, half of all triples never come up on any seed, so a fruit machine never shows three 2s, 3s, 4s or 5s. Drip's triples of `roll 7` all come up, but some nearly four times as often as others. Mixing the dice better would fit the same two bytes, but would change the game for every file of presses that's been written, so the dice are as they were.
+- **Are the dice good enough for three rolls in a row?** One roll is fair, and two of up to 16 sides nearly are, but a third depends on them. With `roll 8`, half of all triples never come up on any seed, so a fruit machine never shows three 2s, 3s, 4s or 5s. Drip's triples of `roll 7` all come up, but some nearly four times as often as others. Mixing the dice better would fit the same two bytes, but would change the game for every file of presses that's been written, so the dice are as they were.
 - **Should `rise` and `fall` be exact time constants?** In each tick a crystal goes 20 / (20 + the constant) of its way, rounded up to 0.01%. An exact fade has 37% left after one constant, and this has 50% with `fall 20`, 40% with the default and 29% with `fall 65535`. An exact one would change every report's `reached` and `trail`.
 
 ## Rules that must always hold
