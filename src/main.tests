@@ -218,3 +218,74 @@ test "a still can be of the run's last tick" with scenarios {
     expect run_command("play juggle presses --still 219").stdout.starts_with("At 200 ms\n")
   })
 }
+
+// Returns the report's lines, for a design that has these lines and a small screen.
+fn report_of(rules: Str, presses: Str) -> List<Text> {
+  write_file("game", "screen 20 20\npins 2\n{rules}")
+  write_file("presses", presses)
+  run = run_command("play game presses")
+  expect run.exit_code == 0
+  run.stdout.lines().map(line => "{line}")
+}
+
+// With `pace 1` this is 65,535 beats, which bring the dice back to their seed.
+const whole_cycle = "1310680 end"
+
+test "a fruit machine pays on three 3s" with scenarios {
+  with_tool(() => {
+    machine = """
+      pace 1
+      cell a
+      cell b
+      cell c
+      cell won
+      move beat |                              | a roll 8, b roll 8, c roll 8
+      move beat | a = 3, b = 3, c = 3, won = 0 | catch, won = 1
+      move beat |                              | a = 0, b = 0, c = 0
+      """
+    expect report_of(machine, whole_cycle)[..2] == [
+      "Game    1 catch and 0 misses in 1310680 ms: score 1, 3 lives left",
+      "State   03 01 00 01 00 00 01 00 00 00 01 00 00 00 00 00",
+    ]
+  })
+}
+
+test "reels of 8 show three of each number" with scenarios {
+  with_tool(() => {
+    machine = """
+      pace 1
+      seed 2027
+      cell a
+      cell b
+      cell c
+      cell bit
+      cell seen
+      move beat |              | a roll 8, b roll 8, c roll 8
+      move beat | a = b, b = c | bit = 1, bit <<= a, seen or= bit
+      move beat |              | a = 0, b = 0, c = 0, bit = 0
+      """
+    expect report_of(machine, whole_cycle)[1]
+      == "State   03 00 00 eb 07 00 01 00 00 00 00 ff 00 00 00 00"
+  })
+}
+
+test "reels of 16 show three of each number" with scenarios {
+  with_tool(() => {
+    machine = """
+      pace 1
+      cell a
+      cell b
+      cell c
+      cell bit
+      cell low
+      cell high
+      # Four rolls to a beat, so that the three start from every seed in turn.
+      move beat |                      | bit roll 1, a roll 16, b roll 16, c roll 16
+      move beat | a = b, b = c, a < 8  | bit = 1, bit <<= a, low or= bit
+      move beat | a = b, b = c, a >= 8 | a -= 8, bit = 1, bit <<= a, high or= bit
+      move beat |                      | a = 0, b = 0, c = 0, bit = 0
+      """
+    expect report_of(machine, whole_cycle)[1]
+      == "State   03 00 00 01 00 00 01 00 00 00 00 ff ff 00 00 00"
+  })
+}
