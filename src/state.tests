@@ -28,6 +28,58 @@ test "the dice visit every seed, and so are fair" {
   expect state == start
 }
 
+const seeds = 65_535
+
+// Counts the seeds that give each outcome of some rolls in a row.
+fn outcome_counts(sides: Sides, rolls: Int) -> List<Int> {
+  var counts = List.filled(sides.pow(rolls), 0)
+  for seed in 1..=seeds {
+    var state = State.new(1, 1, u16(seed)), outcome = 0
+    for _ in 0..rolls { outcome = outcome * sides + state.roll(sides) }
+    counts[outcome] += 1
+  }
+
+  counts
+}
+
+test "no outcome of up to three rolls of up to 16 sides is impossible" {
+  (rolls, sides) = (each(1..=3), each(1..=16))
+  expect outcome_counts(sides, rolls).count(count => count == 0) == 0
+}
+
+test "one roll gives any two numbers equally often, or within one of that" {
+  sides = each(1..=256)
+  expect outcome_counts(sides, 1).all(count => seeds / sides <= count <= seeds / sides + 1)
+}
+
+test "each outcome of two rolls of up to 16 sides, or three of up to 8, is within a third of fair" {
+  (rolls, most_sides) = each((2, 16), (3, 8))
+  for sides in 1..=most_sides {
+    counts = outcome_counts(sides, rolls)
+    expect counts.all(count => 3 * (count * counts.size - seeds).abs() <= seeds)
+  }
+}
+
+// The count of seeds divides by 3, so one game's spins only ever start from a third of them.
+test "three reels of up to 8 show every outcome in one game, whichever third its seed is in" {
+  (sides, third) = (each(1..=8), each(0..3))
+  var state = State.new(1, 1, 1), shown = Set<List<u8>>()
+  for _ in 0..third { _ = state.roll(1) }
+  for _ in 0..seeds / 3 { shown.add(List.filled_by(3, _ => state.roll(sides))) }
+  expect shown.size == sides.pow(3)
+}
+
+test "a roll of any sides takes the dice one xorshift step on, and changes nothing else" {
+  for seed in 1..=seeds {
+    var next = seed ^ (seed * 128 % 65_536)
+    next ^= next / 512
+    next ^= next * 256 % 65_536
+    var state = State.new(3, 25, u16(seed))
+    _ = state.roll(1 + seed % 256)
+    expect state == State.new(3, 25, u16(next))
+  }
+}
+
 fn relations_between(left: u8, right: u8) -> Text {
   state = State.new(left, 1, 1)
   holding =
