@@ -5,7 +5,6 @@
 - **What do the pins count?** I took them to be row wires and column wires together, one pin each. Buttons and power use none of them.
 - **Is the game played live?** I took "some button presses" to be a file of timed presses, so a run always comes out the same.
 - **Should a supply be refused if it's too weak to tell lit from unlit?** Rule 6 always holds in the driver's steps, but voltages are whole millivolts. So lit and unlit can tie with a tiny `supply` or a `lag` near 49, and a `supply` below the bias's divisor drives nothing. The brief only refuses too many shapes, so such a design is played, and the report shows its poor contrast.
-- **Are the dice good enough for three rolls in a row?** One roll is fair, and two of up to 16 sides nearly are, but a third depends on them. With `roll 8`, half of all triples never come up on any seed, so a fruit machine never shows three 2s, 3s, 4s or 5s. Drip's triples of `roll 7` all come up, but some nearly four times as often as others. Mixing the dice better would fit the same two bytes, but would change the game for every file of presses that's been written, so the dice are as they were.
 - **Should `rise` and `fall` be exact time constants?** In each tick a crystal goes 20 / (20 + the constant) of its way, rounded up to 0.01%. An exact fade has 37% left after one constant, and this has 50% with `fall 20`, 40% with the default and 29% with `fall 65535`. An exact one would change every report's `reached` and `trail`.
 
 ## Rules that must always hold
@@ -13,9 +12,10 @@
 2. A design with too many shapes for its pins is refused, and a design that fits never is.
 3. A fading ghost never costs a life: catches and misses are the same on any glass.
 4. A life is lost only by a `miss` in the table, and once the last is gone the game stands still.
-5. The game's whole state is sixteen bytes.
+5. The same design and presses always give the same game, and its whole state is sixteen bytes.
 6. The scan drives every lit shape harder than any unlit one, and leaves no net voltage on a crystal.
 7. A crystal only moves toward the shade that its voltage calls for, and gets there in the end.
+8. No outcome of up to three rolls in a row, each with the same N of 16 or less, is impossible: some seed gives it.
 
 ## Other rules that a user would notice
 - Shapes fill each column from the top, in the order of the design, so that order decides which shape leaks into which.

@@ -14,8 +14,8 @@ It exits with 1 if the design or the presses are refused, 2 for a wrong option o
 
 ## The report
 
-    Game    25 catches and 3 misses in 20000 ms: score 25, game over
-    State   00 19 00 8b 1e 00 09 02 24 00 08 90 01 01 00 00
+    Game    25 catches and 3 misses in 21000 ms: score 25, game over
+    State   00 19 00 da cd 00 09 02 00 18 e0 00 03 03 05 00
     Wiring  56 shapes on 4 rows and 14 columns, using 18 pins
     Scan    1/4 duty and 1/3 bias, from 3294 mV
     Worst   drop1b, with a contrast of 5.37:1

@@ -69,14 +69,19 @@ pub fn State.lose_life(edit self) {
   @bytes[lives_at] -= 1
 }
 
-// Returns a number below `sides`, from a xorshift generator that visits every seed.
+// This is 65,536 over the golden ratio. It's odd, so multiplying by it only shuffles the seeds, and
+// one roll stays fair. Not every odd number keeps three in a row fair, which the tests count.
+const scrambler: u16 = 40_503
+
+// Returns a number below `sides`, from a xorshift generator that visits every seed. The top bits of
+// one step depend on those of the last two, so a roll is read from a scrambled copy.
 pub fn State.roll(edit self, sides: Sides) -> u8 {
   var dice = u16(@word(dice_at))
   dice ^= dice <<% 7
   dice ^= dice >> 9
   dice ^= dice <<% 8
   @set_word(dice_at, dice)
-  u8(Int(dice) * sides / 65_536)
+  u8(Int(dice *% scrambler) * sides / 65_536)
 }
 
 // Counts one tick, and returns whether a beat falls on it. A pace of 0 beats on every tick, like 1.

@@ -119,5 +119,5 @@ test "a pace that's cut below the timer beats on the next tick" {
 // A designer's recorded presses only fit the game while the dice stay the same.
 test "a seed always gives the same rolls" {
   var state = State.new(1, 1, 1)
-  expect List.filled_by(6, _ => state.roll(100)) == [50, 37, 91, 17, 70, 85]
+  expect List.filled_by(6, _ => state.roll(100)) == [44, 1, 61, 68, 53, 35]
 }

@@ -27,7 +27,7 @@ expect_exit 1 "$PROGRAM" wire "$examples/drip.design" --pins 14
 expect_text err '56 shapes are too many for 14 pins'
 
 expect_exit 0 "$PROGRAM" play "$examples/drip.design" "$examples/drip.presses"
-expect_text out '25 catches and 3 misses in 20000 ms'
+expect_text out '25 catches and 3 misses in 21000 ms'
 
 expect_exit 0 "$PROGRAM" --help
 expect_text out usage
