@@ -29,5 +29,15 @@ expect_text err '56 shapes are too many for 14 pins'
 expect_exit 0 "$PROGRAM" play "$examples/drip.design" "$examples/drip.presses"
 expect_text out '25 catches and 3 misses in 21000 ms'
 
+# README.md's sample report is how that run's begins.
+awk '/^## / { is_report = $0 == "## The report" } is_report && sub(/^    /, "")' \
+  "$examples/../README.md" > sample
+expect_text sample 'Game'
+grep . out | head -n "$(wc -l < sample)" | diff sample -
+
+# A person could make those presses, since no two are less than 120 ms apart.
+awk '/^[0-9]+ (left|right)/ { if (presses++ && $1 - last < 120) exit 1; last = $1 }' \
+  "$examples/drip.presses" || { echo 'two presses are too close'; exit 1; }
+
 expect_exit 0 "$PROGRAM" --help
 expect_text out usage
