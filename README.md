@@ -77,10 +77,32 @@ The numbers shown are the defaults. Conditions and actions are separated by comm
 
 - A **value** is a number from 0 to 255, a cell, `pace`, `lives`, or the score's `ones`, `tens`, `hundreds` or `thousands`.
 - A **condition** compares two values by `=`, `!=`, `<`, `<=`, `>` or `>=`, tests a bit as in `tap has 3`, or lists choices as in `ones in 0 5`.
-- An **action** is `catch`, which scores a point, `miss`, which costs a life, or `stop`. Or it changes a cell or `pace` by `=`, `+=`, `-=`, `or=`, `and=`, `<<=` or `>>=`, or to a random number below N by `roll N`.
+- An **action** is `catch`, which scores a point, `miss`, which costs a life, or `stop`. Or it changes a cell or `pace` by `=`, `+=`, `-=`, `or=`, `and=`, `<<=` or `>>=`, or to a random number below N by `roll N`, as [The dice](#the-dice) describes.
 - An event's moves are tried from the top until a `stop`, and each sees what those above it did.
 
 The presses are a line each, in order, such as `1500 swap` for a press at 1500 ms. The run lasts until a line such as `9000 end`, or else for a second after the last press.
+
+## The dice
+
+The dice are a 16-bit number in bytes 3 and 4 of the state, counting from 0, with the low byte first. They start at the `seed`, and each `roll N` takes them one step, even `roll 1`. In unsigned numbers, where `^` is exclusive or:
+
+    dice ^= (dice << 7) & 0xffff
+    dice ^= dice >> 9
+    dice ^= (dice << 8) & 0xffff
+    scrambled = (dice * 40503) & 0xffff
+    roll = (scrambled * N) >> 16
+
+The state keeps `dice`, and not `scrambled`. The last product needs 24 bits. From `seed 1`, the dice go to 0x8181, which scrambles to 0x70b7, so `roll 100` gives 44. The next five give 1, 61, 68, 53 and 35.
+
+Counted over all 65,535 seeds, with the same N for each roll:
+
+- For one roll, any two numbers below N come up equally often, or within one of that.
+- For two rolls in a row with N up to 16, and three with N up to 8, each outcome comes up within a third of its fair share.
+- For three rolls in a row with N up to 16, every outcome comes up.
+
+**Two bytes can't make every long run of rolls possible.** The dice visit every seed in 65,535 rolls and then repeat, so a run has at most that many outcomes. Four rolls of 16 have more, and gaps begin sooner than that: some outcomes of five rolls of 8, three of 20 or two of 100 never come up.
+
+One game may see fewer still. If every spin takes three rolls, its spins start from only a third of the seeds, since 65,535 divides by 3. Reels of up to 8 still show every outcome, but reels of 16 miss 21 to 28 of their 4,096, and which ones depends on the seed. A spare `roll 1` in each spin cures that, as does any count of rolls that doesn't divide by 3, 5, 17 or 257.
 
 ## What's proved
 
@@ -110,6 +132,7 @@ Those are about calls that return, and the ones about a run are for the callback
 
 - Reading designs and presses, including damaged ones, each default, and both ends of the ranges of a design's numbers.
 - The table of moves, against a plain version on generated tables.
+- The dice. How a roll is worked out is tried on every seed, and the three promises are counted over every seed for every N that they cover.
 - That a design's settings reach the glass, that a trimmed supply is the nearest to the exact one, and that each shape's darkness on each tick matches a plain simulation that skips no work.
 - The report's readings, against a plain version that keeps every tick.
 - The drawing, against a plain version that tries every sample, and how prints overlap.

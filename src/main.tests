@@ -219,11 +219,11 @@ test "a still can be of the run's last tick" with scenarios {
   })
 }
 
-// Returns the report's lines, for a design that has these lines and a small screen.
-fn report_of(rules: Str, presses: Str) -> List<Text> {
+// Returns the lines that `play` prints, for a design with these rules and a small screen.
+fn report_of(rules: Str, presses: Str, options: Str = "") -> List<Text> {
   write_file("game", "screen 20 20\npins 2\n{rules}")
   write_file("presses", presses)
-  run = run_command("play game presses")
+  run = run_command("play game presses{options}")
   expect run.exit_code == 0
   run.stdout.lines().map(line => "{line}")
 }
@@ -287,5 +287,34 @@ test "reels of 16 show three of each number" with scenarios {
       """
     expect report_of(machine, whole_cycle)[1]
       == "State   03 00 00 01 00 00 01 00 00 00 00 ff ff 00 00 00"
+  })
+}
+
+test "a roll of 5 gives its top number on just a fifth of the seeds" with scenarios {
+  with_tool(() => {
+    rules = "pace 1\ncell a\nmove beat || a roll 5\nmove beat | a = 4 | catch\nmove beat || a = 0"
+    expect report_of(rules, whole_cycle)[..2] == [
+      "Game    13,107 catches and 0 misses in 1310680 ms: score 3107, 3 lives left",
+      "State   03 23 0c 01 00 00 01 00 00 00 00 00 00 00 00 00",
+    ]
+  })
+}
+
+test "the log shows the dice take one step for each roll, even of 1" with scenarios {
+  with_tool(() => {
+    rules = """
+      seed 2027
+      button spin
+      cell a
+      cell b 9
+      move spin |              | a roll 6, b roll 1
+      move spin | a < 6, b = 0 | catch, a = 0
+      """
+    expect report_of(rules, "100 spin\n300 spin\n300 spin", " --log")[..4] == [
+      "    100 ms  catch  03 01 00 66 8f 06 19 00 00 00 00 00 00 00 00 00",
+      "    300 ms  catch catch  03 03 00 b3 43 10 19 00 00 00 00 00 00 00 00 00",
+      "Game    3 catches and 0 misses in 1300 ms: score 3, 3 lives left",
+      "State   03 03 00 b3 43 10 19 00 00 00 00 00 00 00 00 00",
+    ]
   })
 }

@@ -69,14 +69,17 @@ test "three reels of up to 8 show every outcome in one game, whichever third its
   expect shown.size == sides.pow(3)
 }
 
-test "a roll of any sides takes the dice one xorshift step on, and changes nothing else" {
+test "a roll is worked out as README.md says, and changes nothing but the dice" {
   for seed in 1..=seeds {
-    var next = seed ^ (seed * 128 % 65_536)
-    next ^= next / 512
-    next ^= next * 256 % 65_536
-    var state = State.new(3, 25, u16(seed))
-    _ = state.roll(1 + seed % 256)
-    expect state == State.new(3, 25, u16(next))
+    var dice = seed ^ ((seed << 7) & 0xffff)
+    dice ^= dice >> 9
+    dice ^= (dice << 8) & 0xffff
+    scrambled = (dice * 40_503) & 0xffff
+    for sides in [1, 1 + seed % 256, 256] {
+      var state = State.new(3, 25, u16(seed))
+      expect state.roll(sides) == (scrambled * sides) >> 16
+      expect state == State.new(3, 25, u16(dice))
+    }
   }
 }
 
