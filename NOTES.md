@@ -1,11 +1,7 @@
 # Notes
 
 ## Open questions about the spec
-- **Does "sixteen bytes" cover the screen?** I took it to mean the game alone: lives, score, dice, beat timer and the designer's cells. How dark each crystal is belongs to the glass, which the game can't read.
-- **What do the pins count?** I took them to be row wires and column wires together, one pin each. Buttons and power use none of them.
-- **Is the game played live?** I took "some button presses" to be a file of timed presses, so a run always comes out the same.
-- **Should a supply be refused if it's too weak to tell lit from unlit?** Rule 6 always holds in the driver's steps, but voltages are whole millivolts. So lit and unlit can tie with a tiny `supply` or a `lag` near 49, and a `supply` below the bias's divisor drives nothing. The brief only refuses too many shapes, so such a design is played, and the report shows its poor contrast.
-- **Should `rise` and `fall` be exact time constants?** In each tick a crystal goes 20 / (20 + the constant) of its way, rounded up to 0.01%. An exact fade has 37% left after one constant, and this has 50% with `fall 20`, 40% with the default and 29% with `fall 65535`. An exact one would change every report's `reached` and `trail`.
+None.
 
 ## Rules that must always hold
 1. Every shape gets a wire crossing of its own, on pins that the design has.
@@ -18,6 +14,10 @@
 8. No outcome of up to three rolls in a row, each with the same N of 16 or less, is impossible: some seed gives it.
 
 ## Other rules that a user would notice
+- The sixteen bytes are the game's: lives, score, dice, beat timer, pace and the designer's cells. How dark each crystal is belongs to the glass, which the game can't read.
+- The pins are the row wires and the column wires together, one pin each. Buttons and power use none of them.
+- Presses come from a file, and the game isn't played live.
+- A supply that's too weak to tell lit from unlit is played, and the report shows its poor contrast. Rule 6 holds in the driver's steps, but voltages are whole millivolts, so the two can tie with a tiny `supply` or a `lag` near 49. A `supply` below the bias's divisor drives nothing.
 - Shapes fill each column from the top, in the order of the design, so that order decides which shape leaks into which.
 - The bias is 1 over 1 + the square root of the rows, to the nearest. A `supply` is rounded down to a multiple of that divisor.
 - A time counts as the 20 ms tick that holds it, and a run includes the tick of its `end`.

@@ -59,7 +59,7 @@ Words are separated by spaces, `#` starts a comment, and a name is declared befo
 | `screen WIDTH HEIGHT` | The size in pixels |
 | `pins N` | The row and column wires together |
 | `crystal 1000 2000` | The millivolts at which a crystal starts to darken, and is black |
-| `rise 40`, `fall 100` | The time constants of darkening and fading, in milliseconds |
+| `rise 40`, `fall 100` | How slowly a crystal darkens and fades, in milliseconds. In each tick it goes 20 / (20 + `rise` or `fall`) of its way, rounded up to 0.01%, so they aren't exact time constants. That fraction is kept in 65,536ths, rounded down, so a step can be 0.01% shorter |
 | `lag 10` | The percentage of each row's turn for which a column keeps its last level |
 | `supply MV` | The peak voltage across a lit shape. Without it, it's trimmed to suit the crystal |
 | `lives 3`, `seed 1` | The lives, and where the dice start |

@@ -26,3 +26,13 @@ test "about 1/e is left after one time constant" {
   for _ in 0..2000 / tick_ms { darkness = approach(darkness, 0, speed(0), speed(2000)) }
   expect 3640 <= darkness <= 3720
 }
+
+test "a step is 20 / (20 + the setting) of the way, rounded up, or 0.01% less" (
+  setting_ms: u16,
+  now: Darkness,
+  target: Darkness,
+) {
+  step = (Int(approach(now, target, speed(setting_ms), speed(setting_ms))) - now).abs()
+  exact = ((Int(target) - now).abs() * 20).ceil_div(20 + Int(setting_ms))
+  expect exact - 1 <= step <= exact
+}

@@ -318,3 +318,27 @@ test "the log shows the dice take one step for each roll, even of 1" with scenar
     ]
   })
 }
+
+const dot = "cell a\nmove beat || a += 1\nart dot\nline 5 0 0\n"
+
+test "a supply too weak to tell lit from unlit is played, and its contrast shown" with scenarios {
+  with_tool(() => {
+    expect report_of("supply 2\n{dot}shape blink dot 10 10 | a has 0", "2000 end")[3..] == [
+      "Scan    1/1 duty and 1/2 bias, from 2 mV",
+      "Worst   blink, with a contrast of 1.00:1",
+      "",
+      "shape  row  column  lit mV   lit  ghost mV  ghost  contrast  reached  trail ms",
+      "blink  R1   C1           1  0.0%         0   0.0%    1.00:1     0.0%         0",
+    ]
+  })
+}
+
+test "with a rise and fall of 20, a crystal goes half of its way in each tick" with scenarios {
+  with_tool(() => {
+    rules = "rise 20\nfall 20\npace 5\n{dot}shape blink dot 10 10 | a = 1"
+    expect report_of(rules, "400 end")[6..] == [
+      "shape  row  column  lit mV     lit  ghost mV  ghost  contrast  reached  trail ms",
+      "blink  R1   C1        2885  100.0%       474   0.0%   10.00:1    96.8%        60",
+    ]
+  })
+}
