@@ -1,7 +1,7 @@
 # Notes
 
 ## Open questions about the spec
-None.
+- **Does rule 8 have to hold within one game?** I took it to be counted over all seeds, as the dice's other promises are. A game that only ever rolls in threes starts its spins from a third of the seeds, and with 14 to 16 sides it then misses a few outcomes, though never three of a kind. README.md says so, and how a designer can avoid it.
 
 ## Rules that must always hold
 1. Every shape gets a wire crossing of its own, on pins that the design has.

@@ -61,12 +61,13 @@ test "each outcome of two rolls of up to 16 sides, or three of up to 8, is withi
 }
 
 // The count of seeds divides by 3, so one game's spins only ever start from a third of them.
-test "three reels of up to 8 show every outcome in one game, whichever third its seed is in" {
-  (sides, third) = (each(1..=8), each(0..3))
+test "on any seed, three reels show every outcome up to 13 sides, and three of a kind up to 16" {
+  (sides, third) = (each(1..=16), each(0..3))
   var state = State.new(1, 1, 1), shown = Set<List<u8>>()
   for _ in 0..third { _ = state.roll(1) }
   for _ in 0..seeds / 3 { shown.add(List.filled_by(3, _ => state.roll(sides))) }
-  expect shown.size == sides.pow(3)
+  if sides <= 13 { expect shown.size == sides.pow(3) }
+  for number in 0..sides { expect shown.has(List.filled(3, u8(number))) }
 }
 
 test "a roll is worked out as README.md says, and changes nothing but the dice" {
