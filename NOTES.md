@@ -1,7 +1,7 @@
 # Notes
 
 ## Open questions about the spec
-- **Does rule 8 have to hold within one game?** I took it to be counted over all seeds, as the dice's other promises are. A game that only ever rolls in threes starts its spins from a third of the seeds, and with 14 to 16 sides it then misses a few outcomes, though never three of a kind. README.md says so, and how a designer can avoid it.
+- **Does a sag start from the supply as given, or as rounded?** I took the rounded one, which `Scan` prints, so two supplies that drive the glass alike rate alike. With 1/3 bias, `--supply 3002 --sag 10` covers 3000 mV down to 2700. This never covers less than the other reading, and at most one more supply.
 
 ## Rules that must always hold
 1. Every shape gets a wire crossing of its own, on pins that the design has.
@@ -11,7 +11,10 @@
 5. The same design and presses always give the same game, and its whole state is sixteen bytes.
 6. The scan drives every lit shape harder than any unlit one, and leaves no net voltage on a crystal.
 7. A crystal only moves toward the shade that its voltage calls for, and gets there in the end.
-8. No outcome of up to three rolls in a row, each with the same N of 16 or less, is impossible: some seed gives it.
+8. No outcome of up to three rolls in a row, each with the same N of 16 or less, is impossible: some seed gives it. That's counted over all seeds, and not within one game.
+9. A rating is a guarantee. On that wiring, with any presses and any supply that it covers, `play` never reports a lighter lit shade, a darker ghost or a lower contrast for any shape.
+10. A rating is no gloomier than the truth: some shape, pictures and covered supply give each of its figures.
+11. No allowed supply rates better than the one in the table.
 
 ## Other rules that a user would notice
 - The sixteen bytes are the game's: lives, score, dice, beat timer, pace and the designer's cells. How dark each crystal is belongs to the glass, which the game can't read.
@@ -26,6 +29,9 @@
 - Cells wrap around at 256, and the score at 10,000. A `pace` that a move sets to 0 acts as 1.
 - The last life ends the game at once, even partway through a move. The glass is still scanned until the run ends.
 - `Worst` leaves out shapes that were always lit or never, and names the first of those that tie as printed.
+- A trimmed supply can be over 65,535 mV. `Rated` rates it as it is, though `--supply` and the table stop at 65,535.
+- `--want` is written in digits, with one or two more after a point if it has one. So `5.`, `5.370` and `1e1` are malformed.
+- `Fewest` groups thousands as `Wiring` does, as in `1,000 pins`. The table's numbers have no commas.
 - Shapes may overlap, and the darkest shows. Whatever is off the screen isn't drawn, but still takes a crossing.
 - A `fill` that crosses itself leaves a hole where it overlaps, and a `digit` is blank for a value above 9.
 - Where prints overlap, the later one shows, except where its soft edge is fainter than the ink below.
