@@ -8,7 +8,7 @@ Simulates a pocket game with fixed liquid-crystal shapes. You give it the shapes
     tmp/handheld play examples/drip.design examples/drip.presses --still 9000 --log
     tmp/handheld play examples/drip.design examples/drip.presses --pins 15 --film tmp/murky.gif
 
-`wire` prints the crossing that each shape gets, and `play` prints the report. `--film` saves the frames as an animated GIF, `--still` prints the screen at a time in milliseconds, and `--log` prints each catch and miss with the state's sixteen bytes. `--pins` overrides the design: Drip has 18, is murky on 15, and is refused on 14.
+`wire` prints the crossing that each shape gets, and `play` prints the report. `--film` saves the frames as an animated GIF, `--still` prints the screen at a time in milliseconds, and `--log` prints each catch and miss with the state's sixteen bytes. `--pins` overrides the design: Drip has 18, is murky on 15, and is refused on 14. `--supply` likewise takes the place of the design's or the trimmed supply, from 0 to 65,535 mV.
 
 It exits with 1 if the design or the presses are refused, 2 for a wrong option or a file that can't be read, and 3 if the output can't be written. A film is saved even if the text can't be printed. With no film, a closed pipe, as after `| head`, ends it quietly with 141.
 

@@ -22,10 +22,11 @@ data Play {
   film: cli.File?,    // save every frame as an animated GIF
   log: Bool,          // print each catch and miss, with the state's bytes
   stills: List<u32>,  // print the screen as it is at this time
+  supply: u16?,       // use this supply in place of the design's
 }
 
 Options is cli.Cli { command as "COMMAND" }
-Play is cli.Cli { stills as "--still MS" }
+Play is cli.Cli { stills as "--still MS", supply as "--supply MV" }
 
 table Trouble | exit_code: u8 {
   refused     | 1
@@ -39,9 +40,13 @@ fn read_text(path: Path) -> Text fails Failure {
   io.read_text(path) catch e { fail Failure { trouble: :bad_input, message: e.unquoted() } }
 }
 
-fn load_design(path: Path, pins: Pins?) -> (Design, Wiring) fails Failure {
+fn load_design(path: Path, pins: Pins?, supply_mv: u16? = none) -> (Design, Wiring) fails Failure {
   text = read_text(path)
-  plan = design.parse(text) catch e { fail Failure { trouble: :refused, message: "design {e}" } }
+  var plan = design.parse(text) catch e {
+    fail Failure { trouble: :refused, message: "design {e}" }
+  }
+
+  plan.optics.supply_mv = supply_mv else plan.optics.supply_mv
   wires = wiring.assign(plan.shapes.size, pins else plan.pins) catch e {
     fail Failure { trouble: :refused, message: "{e}" }
   }
@@ -95,7 +100,7 @@ fn run(options: Options, print: fn([u8]) fails io.Error) {
       print(report.wiring_chart(plan.shapes, wires))
     }
     :play(design_file, presses_file, play) => {
-      (plan, wires) = load_design(design_file.path(), options.pins)
+      (plan, wires) = load_design(design_file.path(), options.pins, play.supply)
       script = load_presses(presses_file.path(), plan)
       game = Session {
         plan,

@@ -342,3 +342,45 @@ test "with a rise and fall of 20, a crystal goes half of its way in each tick" w
     ]
   })
 }
+
+// Four shapes count in binary, so that 16 beats show every picture.
+const counter = """
+  screen 40 40
+  pins 4
+  pace 10
+  cell a
+  move beat | | a += 1
+  art dot
+    line 5 0 0
+  shape s0 dot 5 10 | a has 0
+  shape s1 dot 13 10 | a has 1
+  shape s2 dot 21 10 | a has 2
+  shape s3 dot 29 10 | a has 3
+
+  """
+
+test "--supply takes the place of the design's or the trimmed supply" with scenarios {
+  with_tool(() => {
+    write_file("game", counter + each("supply 9000", ""))
+    write_file("presses", "3400 end")
+    expected = """
+      Game    0 catches and 0 misses in 3400 ms: score 0, 3 lives left
+      State   03 00 00 01 00 01 0a 11 00 00 00 00 00 00 00 00
+      Wiring  4 shapes on 2 rows and 2 columns, using 4 pins
+      Scan    1/2 duty and 1/2 bias, from 2400 mV
+      Worst   s1, with a contrast of 5.16:1
+
+      shape  row  column  lit mV    lit  ghost mV  ghost  contrast  reached  trail ms
+      s0     R1   C1        1839  93.0%       889   0.0%    6.15:1    91.7%       200
+      s1     R2   C1        1800  89.6%       967   0.0%    5.16:1    95.7%       240
+      s2     R1   C2        1839  93.0%       889   0.0%    6.15:1    93.0%       240
+      s3     R2   C2        1800  89.6%       967   0.0%    5.16:1    95.8%       240
+
+      """
+    expect run_command("play game presses --supply 2401") == CommandResult { stdout: expected }
+    expect run_command("play game presses --supply 0").stdout.contains("from 0 mV")
+    expect run_command("play game presses --supply 65535").stdout.contains("from 65534 mV")
+    expect run_command("play game presses --supply 65536")
+      == refusal(2, "--supply must be from 0 to 65535 (see --help)")
+  })
+}
