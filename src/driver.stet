@@ -150,6 +150,15 @@ spec fn Driver.is_own_slot(self, is_lit: Bool, added: Int) -> Bool {
   if is_lit { added > @selection_energy() } else { added < @selection_energy() }
 }
 
+// Returns the least energy that any picture gives a lit shape, or the most that it gives an unlit
+// one. The worst place is below a shape that's the opposite, and the top row has none above it.
+pub fn Driver.worst_energy(self, is_lit: Bool) -> Int {
+  worst_row = min(1, @rows - 1)
+  var energies = List.filled(@rows, 0)
+  @scan(List.filled_by(@rows, row => (row == worst_row) == is_lit), edit energies)
+  energies[worst_row]
+}
+
 // Returns the steady voltage that has the same energy, its root mean square, for a step of
 // `step_mv`.
 pub fn Driver.rms_mv(self, energy: Int, step_mv: u16) -> Int {

@@ -90,3 +90,17 @@ test "the trimmed step is the nearest whole millivolt to the exact one, on any n
       <= 0.5 + exact_step / 65_536.0
   }
 }
+
+test "the worst energies are the extremes of every picture" {
+  (rows, lag) = (each(1..8), each(0, 1, 10, 49))
+  var lit_energies = List<Int>(), unlit_energies = List<Int>()
+  for picture in 0..1 << rows {
+    lit = List.filled_by(rows, row => ((picture >> row) & 1) == 1)
+    for row, energy in scanned(lit, lag) {
+      if lit[row] { lit_energies.push(energy) } else { unlit_energies.push(energy) }
+    }
+  }
+
+  expect lit_energies.min() == Driver.new(rows, lag).worst_energy(true)
+  expect unlit_energies.max() == Driver.new(rows, lag).worst_energy(false)
+}

@@ -18,7 +18,7 @@ pub type Glass {
   pub readonly wires: Wiring,
   pub readonly driver: Driver,
   pub readonly curve: Curve,
-  step_mv: u16,
+  pub readonly step_mv: u16,
   rise: Speed,
   fall: Speed,
   pub readonly lit: List<Bool>,

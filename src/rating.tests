@@ -1,0 +1,85 @@
+import ./glass { Glass, Optics }
+import ./wiring { Wiring }
+
+// A narrow curve at a low voltage keeps the plain versions quick, and makes rounding matter.
+type Low = Int where 0 <= it <= 60
+type Step = Int where 0 <= it <= 100
+data SmallGlass { threshold_mv: Low, span_mv: Low, lag: driver.Lag }
+
+fn SmallGlass.optics(self) -> Optics {
+  saturation_mv = u16(@threshold_mv + @span_mv + 1)
+  Optics { curve: Curve { threshold_mv: u16(@threshold_mv), saturation_mv }, lag: @lag }
+}
+
+fn rater_for(wires: Wiring, optics: Optics, sag: Sag) -> Rater {
+  Rater.new(Driver.new(wires.rows, optics.lag), optics.curve, sag)
+}
+
+// The plain version shows every picture on a real glass, at every millivolt that the sag covers.
+fn plain_rating(wires: Wiring, optics: Optics, supply_mv: Int, sag: Sag) -> Rating {
+  var worst = Rating { lit: crystal.black, ghost: 0, contrast: 1000 }
+  for covered_mv in supply_mv * (100 - sag) / 100..=supply_mv {
+    var glass = Glass.new(wires, Optics { ..optics, supply_mv: u16(covered_mv) })
+    var lightest = List.filled(wires.shapes, Darkness(crystal.black))
+    var darkest = List.filled(wires.shapes, Darkness(0))
+    for picture in 0..1 << wires.shapes {
+      glass.show(shape => ((picture >> shape) & 1) == 1)
+      for shape, shade in glass.targets {
+        if glass.lit[shape] {
+          lightest[shape] = min(lightest[shape], shade)
+        } else {
+          darkest[shape] = max(darkest[shape], shade)
+        }
+      }
+    }
+
+    for shape in 0..wires.shapes {
+      worst.lit = min(worst.lit, lightest[shape])
+      worst.ghost = max(worst.ghost, darkest[shape])
+      worst.contrast = min(worst.contrast, contrast.ratio(lightest[shape], darkest[shape]))
+    }
+  }
+
+  worst
+}
+
+// These have 1, 1, 2, 2 and 3 rows, and the fourth has a spare crossing.
+table SmallWiring | shapes: Size | pins: wiring.Pins {
+  lone            | 1            | 2
+  one_row         | 3            | 4
+  square          | 4            | 4
+  ragged          | 5            | 5
+  three_rows      | 9            | 6
+}
+
+test "a rating is the worst of every shape, picture and covered supply" (
+  layout: SmallWiring,
+  small: SmallGlass,
+  step_mv: Step,
+  sag: Sag,
+) {
+  wires = wiring.assign(layout.shapes, layout.pins)
+  rater = rater_for(wires, small.optics(), sag)
+  expect rater.rate(u16(step_mv))
+    == plain_rating(wires, small.optics(), step_mv * rater.driver.bias, sag)
+}
+
+test "the lowest contrast can be between the ends of the sag" {
+  wires = wiring.assign(9, 6)
+  optics = SmallGlass { threshold_mv: 10, span_mv: 29, lag: 45 }.optics()
+  rater = rater_for(wires, optics, 10)
+  dips = List.filled_by(60, step_mv => u16(step_mv)).filter(step_mv => {
+    rater.rate(step_mv).contrast
+      < min(rater.contrast(rater.sagged(step_mv)), rater.contrast(step_mv))
+  })
+
+  expect not dips.is_empty()
+  for step_mv in dips {
+    expect rater.rate(step_mv) == plain_rating(wires, optics, 3 * Int(step_mv), 10)
+  }
+}
+
+test "the highest step on the most rows" {
+  rater = Rater.new(Driver.new(32_767, 49), Curve { threshold_mv: 0, saturation_mv: 65_535 }, 0)
+  expect rater.rate(65_535) == Rating { lit: 10_000, ghost: 10_000, contrast: 100 }
+}
