@@ -3,7 +3,9 @@ import cli
 import io
 import system
 import ./design { Design }
+import ./glass { Glass, Optics }
 import ./presses { Script, tick_ms }
+import ./rating { Rater, Sag }
 import ./report
 import ./session { Session }
 import ./wiring { Pins, Wiring }
@@ -17,6 +19,7 @@ data Options {
 type Command =
   | wire(design: cli.File)                           // print the crossing that each shape gets
   | play(design: cli.File, presses: cli.File, Play)  // run the game, and report on it
+  | rate(design: cli.File, Rate)                     // rate the glass over every picture
 
 data Play {
   film: cli.File?,    // save every frame as an animated GIF
@@ -25,8 +28,14 @@ data Play {
   supply: u16?,       // use this supply in place of the design's
 }
 
+data Rate {
+  supply: u16?,  // use this supply in place of the design's
+  sag: Sag = 0,  // cover supplies down to this many percent lower
+}
+
 Options is cli.Cli { command as "COMMAND" }
 Play is cli.Cli { stills as "--still MS", supply as "--supply MV" }
+Rate is cli.Cli { supply as "--supply MV", sag as "--sag P" }
 
 table Trouble | exit_code: u8 {
   refused     | 1
@@ -93,6 +102,15 @@ fn print_if_able(text: [u8], edit failure: io.Error?) {
   }
 }
 
+fn rate_design(optics: Optics, wires: Wiring, rate: Rate) -> Text fails Failure {
+  if wires.shapes == 0 {
+    fail Failure { trouble: :refused, message: "the design has no shapes to rate" }
+  }
+
+  glass = Glass.new(wires, optics)
+  report.rating_summary(glass, Rater.new(glass.driver, glass.curve, rate.sag).rate(glass.step_mv))
+}
+
 fn run(options: Options, print: fn([u8]) fails io.Error) {
   match options.command {
     :wire(design_file) => {
@@ -115,6 +133,10 @@ fn run(options: Options, print: fn([u8]) fails io.Error) {
         some(film) => save_film(game, film.path(), [design_file.path(), presses_file.path()])
         none => game.play(print, _ => {})
       }
+    }
+    :rate(design_file, rate) => {
+      (plan, wires) = load_design(design_file.path(), options.pins, rate.supply)
+      print(rate_design(plan.optics, wires, rate))
     }
   }
 }

@@ -384,3 +384,113 @@ test "--supply takes the place of the design's or the trimmed supply" with scena
       == refusal(2, "--supply must be from 0 to 65535 (see --help)")
   })
 }
+
+// Each digit is seven shapes.
+fn digit_row(count: Int, settings: Str) -> Text {
+  lines = List.filled_by(count, at => "digit d{at} ones {5 + 20 * at} 5 24\n")
+  "screen 200 40\n{settings}\n" + lines.join("")
+}
+
+// Returns the lines that `rate` prints.
+fn rating_of(plan: Str, options: Str = "") -> List<Text> {
+  write_file("game", plan)
+  run = run_command("rate game{options}")
+  expect run.exit_code == 0 and run.stderr == "" and run.stdout.ends_with("\n")
+  run.stdout.lines().map(line => "{line}")
+}
+
+test "rate needs only a design" with scenarios {
+  with_tool(() => {
+    expect rating_of(digit_row(1, "pins 6")) == [
+      "Wiring  7 shapes on 2 rows and 4 columns, using 6 pins",
+      "Scan    1/2 duty and 1/2 bias, from 2622 mV",
+      "Rated   lit 99.6%, ghost 0.9%, contrast 9.62:1",
+    ]
+  })
+}
+
+test "a rating with a sagging battery" with scenarios {
+  with_tool(() => {
+    expect rating_of(digit_row(8, "pins 18"), " --sag 10") == [
+      "Wiring  56 shapes on 4 rows and 14 columns, using 18 pins",
+      "Scan    1/4 duty and 1/3 bias, from 3294 mV",
+      "Rated   lit 71.1%, ghost 9.4%, contrast 2.74:1",
+    ]
+  })
+}
+
+test "a rating on other pins and another supply" with scenarios {
+  with_tool(() => {
+    plan = digit_row(2, "pins 20\ncrystal 900 2400\nlag 30\nsupply 3000")
+    expect rating_of(plan, " --pins 8 --supply 4901 --sag 20") == [
+      "Wiring  14 shapes on 3 rows and 5 columns, using 8 pins",
+      "Scan    1/3 duty and 1/3 bias, from 4899 mV",
+      "Rated   lit 93.7%, ghost 91.3%, contrast 1.77:1",
+    ]
+  })
+}
+
+test "a rating covers pictures that the conditions rule out" with scenarios {
+  with_tool(() => {
+    plan = """
+      screen 40 20
+      pins 4
+      art dot
+        line 5 0 0
+      shape always dot 10 10
+      shape never dot 20 10 | lives = 9
+      shape also dot 30 10
+      shape nor dot 35 10 | lives = 8
+      lag 20
+      """
+    expect rating_of(plan) == [
+      "Wiring  4 shapes on 2 rows and 2 columns, using 4 pins",
+      "Scan    1/2 duty and 1/2 bias, from 2622 mV",
+      "Rated   lit 94.2%, ghost 7.8%, contrast 6.11:1",
+    ]
+  })
+}
+
+test "a run that shows every picture has the rating's figures in its second row" with scenarios {
+  with_tool(() => {
+    options = " --supply {each(0, 2401, 3000, 4500)}"
+    rated = rating_of(counter + "lag {each(0, 10, 49)}", options)[2]
+    write_file("presses", "3400 end")
+    report = run_command("play game presses{options}").stdout
+    cells = report.lines()[8].words().list()
+    expect cells[0] == "s1"
+    expect rated == "Rated   lit {cells[4]}, ghost {cells[6]}, contrast {cells[7]}"
+  })
+}
+
+test "a sag starts from the supply as it's rounded" with scenarios {
+  with_tool(() => {
+    plan = digit_row(8, "pins 18\ncrystal 10 60")
+    expect rating_of(plan, " --supply 101 --sag 3") == rating_of(plan, " --supply 99 --sag 3")
+    expect rating_of(plan, " --supply 98 --sag 3") == rating_of(plan, " --supply 96 --sag 3")
+  })
+}
+
+test "rate refuses what wire does, and a design with no shapes" with scenarios {
+  with_tool(() => {
+    write_file("bad", "\npins 1")
+    write_file("digits", digit_row(8, "pins 18"))
+    for arguments in ["bad", "nothing", "digits --pins 14", "juggle --pins 1"] {
+      refused = run_command("wire {arguments}")
+      expect refused.exit_code != 0 and run_command("rate {arguments}") == refused
+    }
+
+    write_file("blank", "screen 20 20\npins 2\n")
+    expect run_command("rate blank") == refusal(1, "the design has no shapes to rate")
+  })
+}
+
+test "rate names an option that's malformed or out of range" with scenarios {
+  with_tool(() => {
+    (option, values) = each(("--supply", "-1 65536 3.3 x"), ("--sag", "-1 51 2.5 10%"))
+    for value in values.words() {
+      run = run_command("rate juggle {option} {value}")
+      expect run.exit_code == 2 and run.stdout == "" and run.stderr.contains(option)
+    }
+  })
+}

@@ -6,6 +6,7 @@ import ./design { Shape }
 import ./game { Tally }
 import ./glass { Glass }
 import ./presses { tick_ms }
+import ./rating { Rating }
 import ./state { State }
 import ./wiring { Crossing, Wiring }
 
@@ -104,6 +105,13 @@ fn worst_shape(ratios: [Int?]) -> (Size, Int)? {
   worst
 }
 
+fn glass_summary(glass: Glass) -> Text {
+  """
+    Wiring  {wiring_summary(glass.wires)}
+    Scan    1/{glass.wires.rows} duty and 1/{glass.driver.bias} bias, from {glass.supply_mv()} mV
+    """
+}
+
 pub fn contrast_report(shapes: [Shape], glass: Glass, readings: [Reading]) -> Text {
   var lines = List<List<Text>>()
   lines.push(headings)
@@ -118,10 +126,14 @@ pub fn contrast_report(shapes: [Shape], glass: Glass, readings: [Reading]) -> Te
 
   alignments = List.filled_by(headings.size, at => if at < 3 { unicode.Align.left } else { :right })
   """
-    Wiring  {wiring_summary(glass.wires)}
-    Scan    1/{glass.wires.rows} duty and 1/{glass.driver.bias} bias, from {glass.supply_mv()} mV
+    {glass_summary(glass)}
     Worst   {verdict}
 
     {unicode.format_table(lines, alignments)}
     """
+}
+
+pub fn rating_summary(glass: Glass, rated: Rating) -> Text {
+  shades = "lit {percent(rated.lit)}, ghost {percent(rated.ghost)}"
+  "{glass_summary(glass)}\nRated   {shades}, contrast {ratio_text(rated.contrast)}\n"
 }
