@@ -43,3 +43,35 @@ pub fn Rater.rate(self, step_mv: u16) -> Rating {
   for covered_mv in sagged_mv..step_mv { lowest = min(lowest, @contrast(covered_mv)) }
   Rating { lit: @lit(sagged_mv), ghost: @ghost(step_mv), contrast: lowest }
 }
+
+// Returns the step of the supply, up to 65,535 mV, that has the highest rated contrast of those
+// whose ghost is within the limit. The lowest wins a tie, and 0 never has a ghost.
+pub fn Rater.best_step(self, ghost_limit: Darkness) -> u16 {
+  var contrasts: List<Int> = [@contrast(0)]
+
+  // A step beats the best so far just if its sag stays above the last step that doesn't. So only
+  // those that beat it are rated in full, and there are at most 900, from 1.00:1 to 10.00:1.
+  var best_mv = u16(0), best_contrast = contrasts[0], last_poor_mv = u16(0)
+  for step_mv in u16(1)..u16(65_535 / @driver.bias + 1) {
+    if @ghost(step_mv) > ghost_limit { break }
+    contrasts.push(@contrast(step_mv))
+    if contrasts[step_mv] <= best_contrast { last_poor_mv = step_mv }
+    if @sagged(step_mv) > last_poor_mv {
+      last_poor_mv = last_lowest(contrasts, @sagged(step_mv), step_mv)
+      best_contrast = contrasts[last_poor_mv]
+      best_mv = step_mv
+    }
+  }
+
+  best_mv
+}
+
+// Returns the last step from `low_mv` to `high_mv` that has the lowest contrast among them.
+fn last_lowest(contrasts: [Int], low_mv: u16, high_mv: u16) -> u16 {
+  var lowest_mv = high_mv
+  for step_mv in reverse low_mv..high_mv {
+    if contrasts[step_mv] < contrasts[lowest_mv] { lowest_mv = step_mv }
+  }
+
+  lowest_mv
+}

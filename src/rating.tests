@@ -83,3 +83,52 @@ test "the highest step on the most rows" {
   rater = Rater.new(Driver.new(32_767, 49), Curve { threshold_mv: 0, saturation_mv: 65_535 }, 0)
   expect rater.rate(65_535) == Rating { lit: 10_000, ghost: 10_000, contrast: 100 }
 }
+
+// The plain version rates each step in full, up to one that's known to be enough.
+fn plain_best_step(rater: Rater, ghost_limit: Darkness, last_mv: Int) -> u16 {
+  var best_mv = u16(0), best_contrast = 0
+  for step_mv in 0..=last_mv {
+    rated = rater.rate(u16(step_mv))
+    if rated.ghost <= ghost_limit and rated.contrast > best_contrast {
+      best_mv = u16(step_mv)
+      best_contrast = rated.contrast
+    }
+  }
+
+  best_mv
+}
+
+type FewRows = Int where 2 <= it <= 13
+
+test "the best step is the first with the highest rating, of those within the ghost limit" (
+  rows: FewRows,
+  small: SmallGlass,
+  sag: Sag,
+  ghost_limit: Darkness,
+) {
+  rater = Rater.new(Driver.new(rows, small.lag), small.optics().curve, sag)
+
+  // From here on every ghost is black, so nothing has any contrast.
+  expect rater.ghost(200) == crystal.black
+  expect rater.best_step(ghost_limit) == plain_best_step(rater, ghost_limit, 200)
+}
+
+test "the best step with no sag, of every supply" {
+  (threshold_mv, saturation_mv) = each((1000, 2000), (0, 1), (0, 65_535), (30_000, 50_000))
+  curve = Curve { threshold_mv: u16(threshold_mv), saturation_mv: u16(saturation_mv) }
+  rater = Rater.new(Driver.new(each(1, 2, 7, 500), each(0, 49)), curve, 0)
+  ghost_limit = Darkness(each(0, 1000, 10_000))
+  expect rater.best_step(ghost_limit)
+    == plain_best_step(rater, ghost_limit, 65_535 / rater.driver.bias)
+}
+
+test "the highest supply can be the best" {
+  // With three rows and this curve, 65,535 mV is the first supply to darken a lit shape at all.
+  driver = Driver.new(3, 0)
+  lit_mv = u16(driver.rms_mv(driver.worst_energy(true), 21_845))
+  curve = Curve { threshold_mv: lit_mv - 1, saturation_mv: lit_mv }
+  expect Rater.new(driver, curve, 0).best_step(0) == 21_845
+  expect Rater.new(driver, Curve { threshold_mv: lit_mv, saturation_mv: lit_mv + 1 }, 0)
+      .best_step(0)
+    == 0
+}
