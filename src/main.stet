@@ -2,6 +2,7 @@
 import cli
 import io
 import system
+import ./crystal
 import ./design { Design }
 import ./glass { Glass, Optics }
 import ./presses { Script, tick_ms }
@@ -19,7 +20,7 @@ data Options {
 type Command =
   | wire(design: cli.File)                           // print the crossing that each shape gets
   | play(design: cli.File, presses: cli.File, Play)  // run the game, and report on it
-  | rate(design: cli.File, Rate)                     // rate the glass over every picture
+  | rate(design: cli.File, Rate)                     // rate it, and find each wiring's best supply
 
 data Play {
   film: cli.File?,    // save every frame as an animated GIF
@@ -29,13 +30,19 @@ data Play {
 }
 
 data Rate {
-  supply: u16?,  // use this supply in place of the design's
-  sag: Sag = 0,  // cover supplies down to this many percent lower
+  supply: u16?,         // use this supply in place of the design's
+  sag: Sag = 0,         // cover supplies down to this many percent lower
+  ghost: Percent = 10,  // the darkest ghost that the table's supplies may give
 }
+
+type Percent = Int where 0 <= it <= 100
 
 Options is cli.Cli { command as "COMMAND" }
 Play is cli.Cli { stills as "--still MS", supply as "--supply MV" }
-Rate is cli.Cli { supply as "--supply MV", sag as "--sag P" }
+
+Rate is cli.Cli {
+  supply as "--supply MV", sag as "--sag P", ghost as "--ghost P"
+}
 
 table Trouble | exit_code: u8 {
   refused     | 1
@@ -108,7 +115,9 @@ fn rate_design(optics: Optics, wires: Wiring, rate: Rate) -> Text fails Failure 
   }
 
   glass = Glass.new(wires, optics)
-  report.rating_summary(glass, Rater.new(glass.driver, glass.curve, rate.sag).rate(glass.step_mv))
+  rated = Rater.new(glass.driver, glass.curve, rate.sag).rate(glass.step_mv)
+  choices = rating.choices(wires.shapes, optics, rate.sag, u16(rate.ghost * crystal.black / 100))
+  "{report.rating_summary(glass, rated)}\n{report.choice_table(choices)}"
 }
 
 fn run(options: Options, print: fn([u8]) fails io.Error) {

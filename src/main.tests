@@ -405,16 +405,29 @@ test "rate needs only a design" with scenarios {
       "Wiring  7 shapes on 2 rows and 4 columns, using 6 pins",
       "Scan    1/2 duty and 1/2 bias, from 2622 mV",
       "Rated   lit 99.6%, ghost 0.9%, contrast 9.62:1",
+      "",
+      "pins  rows  columns  supply mV     lit  ghost  contrast",
+      "   6     2        4       2656   99.9%   1.4%    9.85:1",
+      "   8     1        7       2080  100.0%   0.0%   10.00:1",
     ]
   })
 }
 
 test "a rating with a sagging battery" with scenarios {
   with_tool(() => {
-    expect rating_of(digit_row(8, "pins 18"), " --sag 10") == [
+    expect rating_of(digit_row(8, "pins 18"), " --sag 10 --ghost 25") == [
       "Wiring  56 shapes on 4 rows and 14 columns, using 18 pins",
       "Scan    1/4 duty and 1/3 bias, from 3294 mV",
       "Rated   lit 71.1%, ghost 9.4%, contrast 2.74:1",
+      "",
+      "pins  rows  columns  supply mV     lit  ghost  contrast",
+      "  15     7        8       4212   68.7%  24.8%    2.39:1",
+      "  16     6       10       3765   74.2%  24.9%    2.75:1",
+      "  17     5       12       3726   82.8%  24.9%    3.59:1",
+      "  18     4       14       3672   92.6%  24.9%    5.48:1",
+      "  22     3       19       3498   98.3%  20.8%    8.12:1",
+      "  30     2       28       2892   99.3%   7.2%    9.34:1",
+      "  57     1       56       2312  100.0%   0.0%   10.00:1",
     ]
   })
 }
@@ -422,10 +435,15 @@ test "a rating with a sagging battery" with scenarios {
 test "a rating on other pins and another supply" with scenarios {
   with_tool(() => {
     plan = digit_row(2, "pins 20\ncrystal 900 2400\nlag 30\nsupply 3000")
-    expect rating_of(plan, " --pins 8 --supply 4901 --sag 20") == [
+    expect rating_of(plan, " --pins 8 --supply 4901 --sag 20 --ghost 0") == [
       "Wiring  14 shapes on 3 rows and 5 columns, using 8 pins",
       "Scan    1/3 duty and 1/3 bias, from 4899 mV",
       "Rated   lit 93.7%, ghost 91.3%, contrast 1.77:1",
+      "",
+      "pins  rows  columns  supply mV    lit  ghost  contrast",
+      "   8     3        5          0   0.0%   0.0%    1.00:1",
+      "   9     2        7          0   0.0%   0.0%    1.00:1",
+      "  15     1       14       3318  99.4%   0.0%    9.53:1",
     ]
   })
 }
@@ -447,6 +465,10 @@ test "a rating covers pictures that the conditions rule out" with scenarios {
       "Wiring  4 shapes on 2 rows and 2 columns, using 4 pins",
       "Scan    1/2 duty and 1/2 bias, from 2622 mV",
       "Rated   lit 94.2%, ghost 7.8%, contrast 6.11:1",
+      "",
+      "pins  rows  columns  supply mV     lit  ghost  contrast",
+      "   4     2        2       2674   96.6%   9.9%    6.98:1",
+      "   5     1        4       2170  100.0%   0.0%   10.00:1",
     ]
   })
 }
@@ -471,6 +493,30 @@ test "a sag starts from the supply as it's rounded" with scenarios {
   })
 }
 
+test "the table is the same whatever pins and supply are given" with scenarios {
+  with_tool(() => {
+    (settings, options) =
+      each(("pins 99\nsupply 1", ""), ("pins 2", " --pins 15"), ("pins 18", " --supply 65535"))
+    expect rating_of(digit_row(8, settings), "{options} --sag 5")[3..]
+      == rating_of(digit_row(8, "pins 18"), " --sag 5")[3..]
+  })
+}
+
+test "each line of the table is rated the same when it's asked for" with scenarios {
+  with_tool(() => {
+    plan = digit_row(8, "pins 18\ncrystal 900 2400\nlag 30")
+    options = each(" --sag 0 --ghost 100", " --sag 7 --ghost 40", " --sag 50 --ghost 0")
+    for line in rating_of(plan, options)[5..] {
+      [pins, rows, columns, supply, lit, ghost, contrast] =
+        line.words().list() else panic("7 cells")
+      summary = rating_of(plan, "{options} --pins {pins} --supply {supply}")
+      expect summary[0].contains("on {rows} row") and summary[0].contains("and {columns} columns")
+      expect summary[1].ends_with("from {supply} mV")
+      expect summary[2] == "Rated   lit {lit}, ghost {ghost}, contrast {contrast}"
+    }
+  })
+}
+
 test "rate refuses what wire does, and a design with no shapes" with scenarios {
   with_tool(() => {
     write_file("bad", "\npins 1")
@@ -487,7 +533,8 @@ test "rate refuses what wire does, and a design with no shapes" with scenarios {
 
 test "rate names an option that's malformed or out of range" with scenarios {
   with_tool(() => {
-    (option, values) = each(("--supply", "-1 65536 3.3 x"), ("--sag", "-1 51 2.5 10%"))
+    (option, values) =
+      each(("--supply", "-1 65536 3.3 x"), ("--sag", "-1 51 2.5 10%"), ("--ghost", "-1 101 9.5 x"))
     for value in values.words() {
       run = run_command("rate juggle {option} {value}")
       expect run.exit_code == 2 and run.stdout == "" and run.stderr.contains(option)

@@ -3,6 +3,8 @@
 import ./contrast
 import ./crystal { Curve, Darkness }
 import ./driver { Driver }
+import ./glass { Optics }
+import ./wiring { Wiring }
 
 // The percentage of its voltage that a supply may lose.
 pub type Sag = Int where 0 <= it <= 50
@@ -74,4 +76,17 @@ fn last_lowest(contrasts: [Int], low_mv: u16, high_mv: u16) -> u16 {
   }
 
   lowest_mv
+}
+
+// A wiring, its best supply, and the rating of the two.
+pub data Choice { wires: Wiring, supply_mv: Int, rating: Rating }
+
+fn best_choice(wires: Wiring, optics: Optics, sag: Sag, ghost_limit: Darkness) -> Choice {
+  rater = Rater.new(Driver.new(wires.rows, optics.lag), optics.curve, sag)
+  step_mv = rater.best_step(ghost_limit)
+  Choice { wires, supply_mv: Int(step_mv) * rater.driver.bias, rating: rater.rate(step_mv) }
+}
+
+pub fn choices(shapes: Size, optics: Optics, sag: Sag, ghost_limit: Darkness) -> List<Choice> {
+  wiring.choices(shapes).map(wires => best_choice(wires, optics, sag, ghost_limit))
 }

@@ -6,7 +6,7 @@ import ./design { Shape }
 import ./game { Tally }
 import ./glass { Glass }
 import ./presses { tick_ms }
-import ./rating { Rating }
+import ./rating { Choice, Rating }
 import ./state { State }
 import ./wiring { Crossing, Wiring }
 
@@ -14,7 +14,7 @@ fn wiring_summary(wires: Wiring) -> Text {
   shapes = wires.shapes.with_noun("shape", "shapes")
   rows = wires.rows.with_noun("row", "rows")
   columns = wires.columns.with_noun("column", "columns")
-  pins = (wires.rows + wires.columns).with_noun("pin", "pins")
+  pins = wires.pins().with_noun("pin", "pins")
   "{shapes} on {rows} and {columns}, using {pins}"
 }
 
@@ -136,4 +136,28 @@ pub fn contrast_report(shapes: [Shape], glass: Glass, readings: [Reading]) -> Te
 pub fn rating_summary(glass: Glass, rated: Rating) -> Text {
   shades = "lit {percent(rated.lit)}, ghost {percent(rated.ghost)}"
   "{glass_summary(glass)}\nRated   {shades}, contrast {ratio_text(rated.contrast)}\n"
+}
+
+const choice_headings: List<Text> = [
+  "pins", "rows", "columns", "supply mV", "lit", "ghost", "contrast",
+]
+
+fn choice_cells(choice: Choice) -> List<Text> {
+  Choice { wires, supply_mv, rating: rated } = choice
+  [
+    "{wires.pins()}",
+    "{wires.rows}",
+    "{wires.columns}",
+    "{supply_mv}",
+    percent(rated.lit),
+    percent(rated.ghost),
+    ratio_text(rated.contrast),
+  ]
+}
+
+pub fn choice_table(choices: [Choice]) -> Text {
+  var lines = List<List<Text>>()
+  lines.push(choice_headings)
+  for choice in choices { lines.push(choice_cells(choice)) }
+  unicode.format_table(lines, List.filled(choice_headings.size, unicode.Align.right))
 }

@@ -45,6 +45,19 @@ pub fn assign(shapes: Size, pins: Pins) -> Wiring fails TooManyShapes {
   fail TooManyShapes { shapes, pins }
 }
 
+// Returns each different wiring that some count of pins gives these shapes, fewest pins first.
+pub fn choices(shapes: Size) -> List<Wiring> {
+  var found = List<Wiring>()
+  for pins in 2..=65_535 {
+    wiring = assign(shapes, pins) catch TooManyShapes(_) { continue }
+    if found.last()?.rows != wiring.rows { found.push(wiring) }
+  }
+
+  found
+}
+
+pub fn Wiring.pins(self) -> Int { @rows + @columns }
+
 pub fn Wiring.crossing(self, shape: Size) -> Crossing {
   require shape < @shapes
   claim 0 <= result.row < @rows and 0 <= result.column < @columns

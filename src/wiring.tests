@@ -32,3 +32,31 @@ test "the last column may have spare crossings" {
   expect wiring.shape_at(Crossing { row: 0, column: 2 }) == 4
   expect wiring.shape_at(Crossing { row: 1, column: 2 }) is none
 }
+
+fn splits(shapes: Size) -> List<(Int, Int)> {
+  choices(shapes).map(wiring => (wiring.rows, wiring.columns))
+}
+
+test splits {
+  1  => [(1, 1)]
+  7  => [(2, 4), (1, 7)]
+  56 => [(7, 8), (6, 10), (5, 12), (4, 14), (3, 19), (2, 28), (1, 56)]
+}
+
+test "one row is a choice for as many shapes as the most pins allow" {
+  expect splits(65_534).last() == (1, 65_534)
+  expect splits(65_535).last() == (2, 32_768)
+}
+
+test "the choices are the splits that take fewer pins than any with fewer rows" {
+  shapes = each(each(1..60), 1000, 250_000)
+  var expected = List<(Int, Int)>(), fewest_pins = 65_536
+  for rows in 1..=shapes {
+    if rows + shapes.ceil_div(rows) < fewest_pins {
+      fewest_pins = rows + shapes.ceil_div(rows)
+      expected.push((rows, shapes.ceil_div(rows)))
+    }
+  }
+
+  expect splits(shapes) == expected.reversed()
+}
