@@ -6,7 +6,7 @@ import ./crystal
 import ./design { Design }
 import ./glass { Glass, Optics }
 import ./presses { Script, tick_ms }
-import ./rating { Rater, Sag }
+import ./rating { Rater, Sag, Want }
 import ./report
 import ./session { Session }
 import ./wiring { Pins, Wiring }
@@ -33,6 +33,7 @@ data Rate {
   supply: u16?,         // use this supply in place of the design's
   sag: Sag = 0,         // cover supplies down to this many percent lower
   ghost: Percent = 10,  // the darkest ghost that the table's supplies may give
+  want: Want?,          // name the fewest pins that give this contrast
 }
 
 type Percent = Int where 0 <= it <= 100
@@ -41,7 +42,7 @@ Options is cli.Cli { command as "COMMAND" }
 Play is cli.Cli { stills as "--still MS", supply as "--supply MV" }
 
 Rate is cli.Cli {
-  supply as "--supply MV", sag as "--sag P", ghost as "--ghost P"
+  supply as "--supply MV", sag as "--sag P", ghost as "--ghost P", want as "--want R"
 }
 
 table Trouble | exit_code: u8 {
@@ -117,7 +118,8 @@ fn rate_design(optics: Optics, wires: Wiring, rate: Rate) -> Text fails Failure 
   glass = Glass.new(wires, optics)
   rated = Rater.new(glass.driver, glass.curve, rate.sag).rate(glass.step_mv)
   choices = rating.choices(wires.shapes, optics, rate.sag, u16(rate.ghost * crystal.black / 100))
-  "{report.rating_summary(glass, rated)}\n{report.choice_table(choices)}"
+  fewest = rate.want.map(want => report.fewest_line(rating.first_to_meet(choices, want))) else ""
+  "{report.rating_summary(glass, rated)}{fewest}\n{report.choice_table(choices)}"
 }
 
 fn run(options: Options, print: fn([u8]) fails io.Error) {

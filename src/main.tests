@@ -415,10 +415,11 @@ test "rate needs only a design" with scenarios {
 
 test "a rating with a sagging battery" with scenarios {
   with_tool(() => {
-    expect rating_of(digit_row(8, "pins 18"), " --sag 10 --ghost 25") == [
+    expect rating_of(digit_row(8, "pins 18"), " --sag 10 --ghost 25 --want 5.48") == [
       "Wiring  56 shapes on 4 rows and 14 columns, using 18 pins",
       "Scan    1/4 duty and 1/3 bias, from 3294 mV",
       "Rated   lit 71.1%, ghost 9.4%, contrast 2.74:1",
+      "Fewest  18 pins, from 3672 mV",
       "",
       "pins  rows  columns  supply mV     lit  ghost  contrast",
       "  15     7        8       4212   68.7%  24.8%    2.39:1",
@@ -435,10 +436,11 @@ test "a rating with a sagging battery" with scenarios {
 test "a rating on other pins and another supply" with scenarios {
   with_tool(() => {
     plan = digit_row(2, "pins 20\ncrystal 900 2400\nlag 30\nsupply 3000")
-    expect rating_of(plan, " --pins 8 --supply 4901 --sag 20 --ghost 0") == [
+    expect rating_of(plan, " --pins 8 --supply 4901 --sag 20 --ghost 0 --want 9.6") == [
       "Wiring  14 shapes on 3 rows and 5 columns, using 8 pins",
       "Scan    1/3 duty and 1/3 bias, from 4899 mV",
       "Rated   lit 93.7%, ghost 91.3%, contrast 1.77:1",
+      "Fewest  none",
       "",
       "pins  rows  columns  supply mV    lit  ghost  contrast",
       "   8     3        5          0   0.0%   0.0%    1.00:1",
@@ -461,10 +463,11 @@ test "a rating covers pictures that the conditions rule out" with scenarios {
       shape nor dot 35 10 | lives = 8
       lag 20
       """
-    expect rating_of(plan) == [
+    expect rating_of(plan, " --want 10") == [
       "Wiring  4 shapes on 2 rows and 2 columns, using 4 pins",
       "Scan    1/2 duty and 1/2 bias, from 2622 mV",
       "Rated   lit 94.2%, ghost 7.8%, contrast 6.11:1",
+      "Fewest  5 pins, from 2170 mV",
       "",
       "pins  rows  columns  supply mV     lit  ghost  contrast",
       "   4     2        2       2674   96.6%   9.9%    6.98:1",
@@ -490,6 +493,19 @@ test "a sag starts from the supply as it's rounded" with scenarios {
     plan = digit_row(8, "pins 18\ncrystal 10 60")
     expect rating_of(plan, " --supply 101 --sag 3") == rating_of(plan, " --supply 99 --sag 3")
     expect rating_of(plan, " --supply 98 --sag 3") == rating_of(plan, " --supply 96 --sag 3")
+  })
+}
+
+test "Fewest names the first line with at least the wanted contrast" with scenarios {
+  with_tool(() => {
+    (want, fewest) = each(
+      ("1", "15 pins, from 4212 mV"),
+      ("5.47", "18 pins, from 3672 mV"),
+      ("5.49", "22 pins, from 3498 mV"),
+      ("10.00", "57 pins, from 2312 mV"),
+    )
+    expect rating_of(digit_row(8, "pins 18"), " --sag 10 --ghost 25 --want {want}")[3]
+      == "Fewest  {fewest}"
   })
 }
 
@@ -533,8 +549,12 @@ test "rate refuses what wire does, and a design with no shapes" with scenarios {
 
 test "rate names an option that's malformed or out of range" with scenarios {
   with_tool(() => {
-    (option, values) =
-      each(("--supply", "-1 65536 3.3 x"), ("--sag", "-1 51 2.5 10%"), ("--ghost", "-1 101 9.5 x"))
+    (option, values) = each(
+      ("--supply", "-1 65536 3.3 x"),
+      ("--sag", "-1 51 2.5 10%"),
+      ("--ghost", "-1 101 9.5 x"),
+      ("--want", "-1 0.99 10.01 5.375 x"),
+    )
     for value in values.words() {
       run = run_command("rate juggle {option} {value}")
       expect run.exit_code == 2 and run.stdout == "" and run.stderr.contains(option)

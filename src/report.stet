@@ -138,6 +138,11 @@ pub fn rating_summary(glass: Glass, rated: Rating) -> Text {
   "{glass_summary(glass)}\nRated   {shades}, contrast {ratio_text(rated.contrast)}\n"
 }
 
+pub fn fewest_line(fewest: Choice?) -> Text {
+  choice = fewest else return "Fewest  none\n"
+  "Fewest  {choice.wires.pins().with_noun("pin", "pins")}, from {choice.supply_mv} mV\n"
+}
+
 const choice_headings: List<Text> = [
   "pins", "rows", "columns", "supply mV", "lit", "ghost", "contrast",
 ]
