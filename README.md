@@ -7,8 +7,9 @@ Simulates a pocket game with fixed liquid-crystal shapes. You give it the shapes
     tmp/handheld play examples/drip.design examples/drip.presses --film tmp/drip.gif
     tmp/handheld play examples/drip.design examples/drip.presses --still 9000 --log
     tmp/handheld play examples/drip.design examples/drip.presses --pins 15 --film tmp/murky.gif
+    tmp/handheld rate examples/drip.design --sag 10 --ghost 25 --want 6
 
-`wire` prints the crossing that each shape gets, and `play` prints the report. `--film` saves the frames as an animated GIF, `--still` prints the screen at a time in milliseconds, and `--log` prints each catch and miss with the state's sixteen bytes. `--pins` overrides the design: Drip has 18, is murky on 15, and is refused on 14. `--supply` likewise takes the place of the design's or the trimmed supply, from 0 to 65,535 mV.
+`wire` prints the crossing that each shape gets, `play` prints the report, and `rate` [finds the best supply and the fewest pins](#rating-a-design). `--film` saves the frames as an animated GIF, `--still` prints the screen at a time in milliseconds, and `--log` prints each catch and miss with the state's sixteen bytes. `--pins` overrides the design: Drip has 18, is murky on 15, and is refused on 14. For `play` and `rate`, `--supply` likewise takes the place of the design's or the trimmed supply, from 0 to 65,535 mV.
 
 It exits with 1 if the design or the presses are refused, 2 for a wrong option or a file that can't be read, and 3 if the output can't be written. A film is saved even if the text can't be printed. With no film, a closed pipe, as after `| head`, ends it quietly with 141.
 
@@ -29,6 +30,41 @@ It exits with 1 if the design or the presses are refused, 2 for a wrong option o
 - **reached** is the darkest that it really got, and **trail** the longest that it was off but over 10 points darker than the shade that it was fading to. That shade depends on the shape above it in its column, so it may be lighter than **ghost**, and a shape that was never lit can have a trail.
 
 An unlit shape shows because it shares wires with lit ones, and more so with more rows. Column wires are also slow, so a lit shape leaks into the next row of its column.
+
+## Rating a design
+
+The report covers only the pictures that some presses reached, on a fresh battery. `rate DESIGN [--pins N] [--supply MV] [--sag P] [--ghost P] [--want R]` needs no presses. It covers every picture, with any shapes lit and the rest unlit, whatever their conditions say.
+
+    tmp/handheld rate examples/drip.design --sag 10 --ghost 25 --want 6
+
+    Wiring  56 shapes on 4 rows and 14 columns, using 18 pins
+    Scan    1/4 duty and 1/3 bias, from 3294 mV
+    Rated   lit 71.1%, ghost 9.4%, contrast 2.74:1
+    Fewest  22 pins, from 3498 mV
+
+    pins  rows  columns  supply mV     lit  ghost  contrast
+      15     7        8       4212   68.7%  24.8%    2.39:1
+      16     6       10       3765   74.2%  24.9%    2.75:1
+      17     5       12       3726   82.8%  24.9%    3.59:1
+      18     4       14       3672   92.6%  24.9%    5.48:1
+      22     3       19       3498   98.3%  20.8%    8.12:1
+      30     2       28       2892   99.3%   7.2%    9.34:1
+      57     1       56       2312  100.0%   0.0%   10.00:1
+
+`Wiring` and `Scan` are as `play` prints them, and `Rated` rates that wiring and supply, with the design's crystal and lag. A battery sags, so with `--sag P` (0 to 50, default 0) a rating covers every supply from its own down to (100 − P)% of that. Each is rounded down to a multiple of the bias's divisor.
+
+- **lit** is the lightest that a lit shape settles at, on any of those supplies, and **ghost** is the darkest that an unlit one does.
+- **contrast** is the lowest that any shape has on any one of them. With a sag, **lit** and **ghost** come from different supplies, so it can be better than those two suggest.
+
+On that wiring and those supplies, `play` never reports worse, whatever the presses. And some shape, pictures and supply give each figure, though the game may never show them.
+
+The table has a line for each different wiring that 2 to 65,535 pins would give these shapes, with the pins that it uses, its best supply and the rating of that. Of the multiples of the bias's divisor from 0 to 65,535 mV whose rated ghost is at most `--ghost P` percent (0 to 100, default 10), the best has the highest rated contrast. Ghosts are compared before they're rounded for printing, and contrasts as printed. A tie goes to the lowest supply, so 0 means that no allowed supply beats 1.00:1. The table doesn't depend on `--pins`, `--supply`, or the design's own pins and supply.
+
+`--want R` is a contrast from 1 to 10, with up to two decimals. It adds the `Fewest` line, which names the table's first line with at least that contrast, or says `none`, still with exit 0. To film a line, give `play` its pins and supply:
+
+    tmp/handheld play examples/drip.design examples/drip.presses --pins 22 --supply 3498 --film tmp/best.gif
+
+Percentages are whole numbers. `rate` refuses whatever `wire` does, and also a design with no shapes, with exit 1.
 
 ## A design
 
@@ -135,6 +171,7 @@ Those are about calls that return, and the ones about a run are for the callback
 - The dice. How a roll is worked out is tried on every seed, and the three promises are counted over every seed for every N that they cover.
 - That a design's settings reach the glass, that a trimmed supply is the nearest to the exact one, and that each shape's darkness on each tick matches a plain simulation that skips no work.
 - The report's readings, against a plain version that keeps every tick.
+- Ratings, against every picture on small glasses, and the best supply, against rating each supply in full.
 - The drawing, against a plain version that tries every sample, and how prints overlap.
 - What the commands print and refuse, and the GIF, which a separate reader decodes.
-- The built program, on a run of 49 days, on 250,000 shapes, on detailed art, and with its output cut off during a film.
+- The built program, on a run of 49 days, on 250,000 shapes, which it rates within ten seconds, on detailed art, and with its output cut off during a film.

@@ -24,6 +24,14 @@ grep -q '250,000 shapes on 500 rows and 500 columns' out
 [ "$(wc -l < names)" -eq 250000 ]
 [ "$(sort -u names | wc -l)" -eq 250000 ]
 
+# They're rated within ten seconds. With the wide curve, contrast keeps rising with the supply.
+{ cat crowded; printf 'crystal 5000 20000\nlag 0\n'; } > wide
+for arguments in 'crowded' 'wide --sag 2' 'wide --sag 50 --supply 65535'; do
+  timeout 10 "$PROGRAM" rate $arguments --ghost 100 --want 1 > out
+  grep -q '^Fewest  1,000 pins' out
+  tail -n 1 out | grep -q '^62504     4    62500 '
+done
+
 echo 'shape extra dot 0 0' >> crowded
 code=0
 "$PROGRAM" wire crowded 2> err || code=$?

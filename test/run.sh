@@ -35,6 +35,12 @@ awk '/^## / { is_report = $0 == "## The report" } is_report && sub(/^    /, "")'
 expect_text sample 'Game'
 grep . out | head -n "$(wc -l < sample)" | diff sample -
 
+# README.md's sample rating is all that this command prints.
+expect_exit 0 "$PROGRAM" rate "$examples/drip.design" --sag 10 --ghost 25 --want 6
+awk '/^## / { is_rating = $0 == "## Rating a design" } is_rating && !/handheld/ && sub(/^    /, "")' \
+  "$examples/../README.md" > sample
+grep . out | diff sample -
+
 # A person could make those presses, since no two are less than 120 ms apart.
 awk '/^[0-9]+ (left|right)/ { if (presses++ && $1 - last < 120) exit 1; last = $1 }' \
   "$examples/drip.presses" || { echo 'two presses are too close'; exit 1; }
