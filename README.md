@@ -162,6 +162,12 @@ One game may see fewer still. If every spin takes three rolls, its spins start f
 - The shape that's chosen for `Worst` is the first with the lowest contrast. Measuring the contrasts and printing the name are only tested.
 - A trail is only counted on while its shape is off and still too dark. That all of it is counted, and that the longest is kept, are only tested.
 
+**Ratings**
+- In any picture, on any supply that a rating covers, no lit shape settles lighter than its **lit**, and no unlit one darker than its **ghost**. In any two pictures on one such supply, no shape has less than its **contrast**.
+- Each figure is just what a shape gets on some covered supply, when the shape above it is its opposite or the glass has one row. That every wiring has such a shape is only tested.
+- A wiring's best supply is at most 65,535 mV and keeps to the ghost limit. No other supply that does so rates a higher contrast, and no lower one ties with it.
+- Those are about the functions that rate a supply and choose one. Passing them the design and the options, listing the wirings, choosing `Fewest` and wording the lines are only tested, and so is measuring a run for `play`'s report.
+
 Those are about calls that return, and the ones about a run are for the callbacks that this program passes. Overflow, indexes and the sizes of lists are checked at run time where the compiler can't rule a fault out.
 
 ## What's only tested

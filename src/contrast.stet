@@ -107,3 +107,16 @@ simd fn count_trails(edit ticks: [Ticks], lit: [Bool], darkness: [Darkness], tar
 pub fn ratio(lit: Darkness, ghost: Darkness) -> Int {
   100 * crystal.reflectance(ghost) / crystal.reflectance(lit)
 }
+
+pub proof fn worse_shades_never_raise_the_ratio(
+  lit: Darkness,
+  ghost: Darkness,
+  lighter_lit: Darkness,
+  darker_ghost: Darkness,
+) {
+  require lighter_lit <= lit, ghost <= darker_ghost
+  claim ratio(lighter_lit, darker_ghost) <= ratio(lit, ghost)
+
+  prove ratio(lighter_lit, darker_ghost) <= ratio(lighter_lit, ghost)
+  prove ratio(lighter_lit, ghost) * crystal.reflectance(lit) <= 100 * crystal.reflectance(ghost)
+}

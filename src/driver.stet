@@ -153,9 +153,13 @@ spec fn Driver.is_own_slot(self, is_lit: Bool, added: Int) -> Bool {
 // Returns the least energy that any picture gives a lit shape, or the most that it gives an unlit
 // one. The worst place is below a shape that's the opposite, and the top row has none above it.
 pub fn Driver.worst_energy(self, is_lit: Bool) -> Int {
+  claim result == @energy_bound(is_lit) and result >= 0
+
   worst_row = min(1, @rows - 1)
+  picture = List.filled_by(@rows, row => (row == worst_row) == is_lit)
   var energies = List.filled(@rows, 0)
-  @scan(List.filled_by(@rows, row => (row == worst_row) == is_lit), edit energies)
+  @scan(picture, edit energies)
+  proof energy_is_bounded(self, picture, worst_row)
   energies[worst_row]
 }
 

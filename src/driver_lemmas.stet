@@ -74,3 +74,44 @@ pub proof fn lit_gets_more_millivolts(
     prove margin * step_mv >= 2 * parts
   }
 }
+
+// The lag costs the top row its share of a slot, and a row below its opposite twice that.
+pub spec fn Driver.energy_bound(self, is_lit: Bool) -> Int {
+  opaque
+  lost = if @rows == 1 { @lag } else { 2 * @lag }
+  lead = 4 * (@bias - 1) * (slot_parts - lost)
+  if is_lit { @dividing_energy() + lead } else { @dividing_energy() - lead }
+}
+
+// No picture takes a shape past that bound, and any with its opposite above it reaches it.
+pub proof fn energy_is_bounded(driver: Driver, lit: [Bool], row: Int) {
+  require lit.size == driver.rows, 0 <= row < driver.rows
+  claim driver.energy(lit, row) >= 0 and driver.energy_bound(lit[row]) >= 0
+  claim if lit[row] { driver.energy(lit, row) >= driver.energy_bound(true) }
+  claim if not lit[row] { driver.energy(lit, row) <= driver.energy_bound(false) }
+  claim if driver.rows == 1 or (row > 0 and lit[row - 1] != lit[row]) {
+    driver.energy(lit, row) == driver.energy_bound(lit[row])
+  }
+
+  only_own_slot_differs(driver, :positive, lit, row, driver.rows)
+  only_own_slot_differs(driver, :negative, lit, row, driver.rows)
+}
+
+// More energy or a higher step never gives fewer millivolts.
+pub proof fn rms_rises(
+  driver: Driver,
+  low_mv: Int,
+  low_energy: Int,
+  low_step_mv: Int,
+  high_mv: Int,
+  high_energy: Int,
+  high_step_mv: Int,
+) {
+  require 0 <= low_energy <= high_energy, 0 <= low_step_mv <= high_step_mv
+  require driver.is_rms(low_mv, low_energy, low_step_mv)
+  require driver.is_rms(high_mv, high_energy, high_step_mv)
+  claim low_mv <= high_mv
+
+  prove low_step_mv * low_step_mv <= high_step_mv * high_step_mv
+  prove low_energy * low_step_mv * low_step_mv <= high_energy * high_step_mv * high_step_mv
+}

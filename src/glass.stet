@@ -214,3 +214,35 @@ pub proof fn lit_is_driven_harder(glass: Glass, lit: Size, unlit: Size) {
   )
   crystal.more_voltage_is_never_lighter(glass.curve, glass.rms_mv[unlit], glass.rms_mv[lit])
 }
+
+// In any picture, a shape's voltage is no worse than `bound_mv`, which the driver's bound gives.
+// It's just that if the glass has one row, or the shape above is its opposite.
+pub proof fn voltage_is_bounded(glass: Glass, shape: Size, bound_mv: Int) {
+  require shape < glass.wires.shapes
+  require glass.driver.is_rms(bound_mv, glass.driver.energy_bound(glass.lit[shape]), glass.step_mv)
+  claim if glass.lit[shape] {
+    glass.rms_mv[shape] >= bound_mv
+  } else {
+    glass.rms_mv[shape] <= bound_mv
+  }
+
+  claim if glass.is_at_its_worst(shape) { glass.rms_mv[shape] == bound_mv }
+
+  crossing = glass.wires.crossing(shape)
+  picture = column_picture(crossing.column, glass.wires, glass.lit)
+  driver.energy_is_bounded(glass.driver, picture, crossing.row)
+  (mv, step_mv) = (glass.rms_mv[shape], glass.step_mv)
+  (energy, bound) =
+    (glass.driver.energy(picture, crossing.row), glass.driver.energy_bound(glass.lit[shape]))
+  if bound <= energy {
+    driver.rms_rises(glass.driver, bound_mv, bound, step_mv, mv, energy, step_mv)
+  }
+
+  if energy <= bound {
+    driver.rms_rises(glass.driver, mv, energy, step_mv, bound_mv, bound, step_mv)
+  }
+}
+
+pub spec fn Glass.is_at_its_worst(self, shape: Size) -> Bool {
+  @wires.rows == 1 or (shape % @wires.rows > 0 and @lit.get(shape - 1) != @lit.get(shape))
+}

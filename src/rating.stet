@@ -1,9 +1,11 @@
 // Rates a glass over every picture, as its battery sags. Supplies are named by their step, which is
 // the supply over the bias's divisor, since those with the same step drive the glass alike.
+part rating_lemmas
+
 import ./contrast
 import ./crystal { Curve, Darkness }
 import ./driver { Driver }
-import ./glass { Optics }
+import ./glass { Glass, Optics }
 import ./wiring { Wiring }
 
 // The percentage of its voltage that a supply may lose.
@@ -15,8 +17,12 @@ pub data Rating { lit: Darkness, ghost: Darkness, contrast: Int }
 // The second row has both the weakest lit shape and the strongest ghost, on any supply. So two
 // energies stand for every shape and picture.
 pub type Rater { driver: Driver, curve: Curve, sag: Sag, lit_energy: Int, ghost_energy: Int }
+  claim @lit_energy == @driver.energy_bound(true) and @lit_energy >= 0
+  claim @ghost_energy == @driver.energy_bound(false) and @ghost_energy >= 0
 
 pub fn Rater.new(driver: Driver, curve: Curve, sag: Sag) -> Rater {
+  claim identical(result.driver, driver) and result.curve == curve and result.sag == sag
+
   Rater {
     driver,
     curve,
@@ -24,6 +30,11 @@ pub fn Rater.new(driver: Driver, curve: Curve, sag: Sag) -> Rater {
     lit_energy: driver.worst_energy(true),
     ghost_energy: driver.worst_energy(false),
   }
+}
+
+// Some supply from this step's own down to the end of its sag rounds down to `covered_mv`.
+spec fn Rater.covers(self, step_mv: Int, covered_mv: Int) -> Bool {
+  covered_mv <= step_mv and 100 * (covered_mv + 1) > step_mv * (100 - @sag)
 }
 
 fn Rater.sagged(self, step_mv: u16) -> u16 { u16(Int(step_mv) * (100 - @sag) / 100) }
@@ -39,23 +50,76 @@ fn Rater.ghost(self, step_mv: u16) -> Darkness {
 fn Rater.contrast(self, step_mv: u16) -> Int { contrast.ratio(@lit(step_mv), @ghost(step_mv)) }
 
 pub fn Rater.rate(self, step_mv: u16) -> Rating {
+  claim result.lit == @lit(@sagged(step_mv)) and result.ghost == @ghost(step_mv)
+  claim every covered_mv: u16 {
+    if @covers(step_mv, covered_mv) { result.contrast <= @contrast(covered_mv) }
+  }
+
+  claim any covered_mv: u16 {
+    @covers(step_mv, covered_mv) and result.contrast == @contrast(covered_mv)
+  }
+
   // Shades only darken with the supply, but rounding can put the lowest contrast anywhere.
   sagged_mv = @sagged(step_mv)
   var lowest = @contrast(step_mv)
-  for covered_mv in sagged_mv..step_mv { lowest = min(lowest, @contrast(covered_mv)) }
+  for covered_mv in sagged_mv..step_mv {
+    invariant every done: u16 {
+      if done == step_mv or sagged_mv <= done < covered_mv { lowest <= @contrast(done) }
+    }
+
+    invariant any done: u16 { sagged_mv <= done <= step_mv and lowest == @contrast(done) }
+
+    lowest = min(lowest, @contrast(covered_mv))
+  }
+
   Rating { lit: @lit(sagged_mv), ghost: @ghost(step_mv), contrast: lowest }
 }
 
 // Returns the step of the supply, up to 65,535 mV, that has the highest rated contrast of those
 // whose ghost is within the limit. The lowest wins a tie, and 0 never has a ghost.
 pub fn Rater.best_step(self, ghost_limit: Darkness) -> u16 {
+  claim result * @driver.bias <= 65_535 and @rate(result).ghost <= ghost_limit
+  claim every other_mv: u16 {
+    if other_mv * @driver.bias <= 65_535 and @rate(other_mv).ghost <= ghost_limit {
+      @rate(other_mv).contrast <= @rate(result).contrast
+        and if other_mv < result { @rate(other_mv).contrast < @rate(result).contrast }
+    }
+  }
+
   var contrasts: List<Int> = [@contrast(0)]
 
   // A step beats the best so far just if its sag stays above the last step that doesn't. So only
   // those that beat it are rated in full, and there are at most 900, from 1.00:1 to 10.00:1.
   var best_mv = u16(0), best_contrast = contrasts[0], last_poor_mv = u16(0)
   for step_mv in u16(1)..u16(65_535 / @driver.bias + 1) {
-    if @ghost(step_mv) > ghost_limit { break }
+    invariant contrasts.size == step_mv and best_mv < step_mv and last_poor_mv < step_mv
+    invariant every done: u16 {
+      if done < step_mv { contrasts[done] == @contrast(done) }
+    }
+
+    invariant @ghost(best_mv) <= ghost_limit and best_contrast == @rate(best_mv).contrast
+    invariant contrasts[last_poor_mv] <= best_contrast
+    invariant every done: u16 {
+      if last_poor_mv < done < step_mv { contrasts[done] > best_contrast }
+    }
+
+    invariant every done: u16 {
+      if done < step_mv {
+        @rate(done).contrast <= best_contrast
+          and if done < best_mv { @rate(done).contrast < best_contrast }
+      }
+    }
+
+    if @ghost(step_mv) > ghost_limit {
+      prove every higher_mv: u16 {
+        if higher_mv >= step_mv { @ghost(higher_mv) > ghost_limit }
+      } by {
+        shades_darken(self, step_mv, higher_mv)
+      }
+
+      break
+    }
+
     contrasts.push(@contrast(step_mv))
     if contrasts[step_mv] <= best_contrast { last_poor_mv = step_mv }
     if @sagged(step_mv) > last_poor_mv {
@@ -70,6 +134,16 @@ pub fn Rater.best_step(self, ghost_limit: Darkness) -> u16 {
 
 // Returns the last step from `low_mv` to `high_mv` that has the lowest contrast among them.
 fn last_lowest(contrasts: [Int], low_mv: u16, high_mv: u16) -> u16 {
+  require low_mv <= high_mv, high_mv < contrasts.size
+  claim low_mv <= result <= high_mv
+  claim every step_mv in Int(low_mv)..Int(high_mv) + 1 {
+    if step_mv > result {
+      contrasts[step_mv] > contrasts[result]
+    } else {
+      contrasts[step_mv] >= contrasts[result]
+    }
+  }
+
   var lowest_mv = high_mv
   for step_mv in reverse low_mv..high_mv {
     if contrasts[step_mv] < contrasts[lowest_mv] { lowest_mv = step_mv }
