@@ -116,7 +116,4 @@ pub proof fn worse_shades_never_raise_the_ratio(
 ) {
   require lighter_lit <= lit, ghost <= darker_ghost
   claim ratio(lighter_lit, darker_ghost) <= ratio(lit, ghost)
-
-  prove ratio(lighter_lit, darker_ghost) <= ratio(lighter_lit, ghost)
-  prove ratio(lighter_lit, ghost) * crystal.reflectance(lit) <= 100 * crystal.reflectance(ghost)
 }

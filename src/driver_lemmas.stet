@@ -111,7 +111,4 @@ pub proof fn rms_rises(
   require driver.is_rms(low_mv, low_energy, low_step_mv)
   require driver.is_rms(high_mv, high_energy, high_step_mv)
   claim low_mv <= high_mv
-
-  prove low_step_mv * low_step_mv <= high_step_mv * high_step_mv
-  prove low_energy * low_step_mv * low_step_mv <= high_energy * high_step_mv * high_step_mv
 }

@@ -67,8 +67,6 @@ pub fn Rater.rate(self, step_mv: u16) -> Rating {
       if done == step_mv or sagged_mv <= done < covered_mv { lowest <= @contrast(done) }
     }
 
-    invariant any done: u16 { sagged_mv <= done <= step_mv and lowest == @contrast(done) }
-
     lowest = min(lowest, @contrast(covered_mv))
   }
 

@@ -18,7 +18,6 @@ proof fn shade_darkens(rater: Rater, energy: Int, low_mv: u16, high_mv: u16) {
     <= rater.curve.darkness(rater.driver.rms_mv(energy, high_mv))
 
   (low, high) = (rater.driver.rms_mv(energy, low_mv), rater.driver.rms_mv(energy, high_mv))
-  driver.rms_rises(rater.driver, low, energy, low_mv, high, energy, high_mv)
   crystal.more_voltage_is_never_lighter(rater.curve, low, high)
 }
 
