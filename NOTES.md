@@ -1,7 +1,7 @@
 # Notes
 
 ## Open questions about the spec
-- **Does a sag start from the supply as given, or as rounded?** I took the rounded one, which `Scan` prints, so two supplies that drive the glass alike rate alike. With 1/3 bias, `--supply 3002 --sag 10` covers 3000 mV down to 2700. This never covers less than the other reading, and at most one more supply.
+- **Does a sag start from the supply as given, or as rounded?** I took the rounded one, which `Scan` prints, so two supplies that drive the glass alike rate alike. With 1/3 bias, `--supply 3005 --sag 10` covers 3003 mV down to 2700, where the other reading would stop at 2703. This never covers less than that reading, and at most one more supply.
 
 ## Rules that must always hold
 1. Every shape gets a wire crossing of its own, on pins that the design has.

@@ -493,6 +493,13 @@ test "a sag starts from the supply as it's rounded" with scenarios {
     plan = digit_row(8, "pins 18\ncrystal 10 60")
     expect rating_of(plan, " --supply 101 --sag 3") == rating_of(plan, " --supply 99 --sag 3")
     expect rating_of(plan, " --supply 98 --sag 3") == rating_of(plan, " --supply 96 --sag 3")
+
+    // 96% of 99 mV rounds down to 93, where 96% of 101 would round down to 96.
+    lit_at = ["101 --sag 4", "93", "96"].map(supply => {
+      "{rating_of(plan, " --supply {supply}")[2].cut(',').0}"
+    })
+
+    expect lit_at[0] == lit_at[1] and lit_at[0] != lit_at[2]
   })
 }
 
