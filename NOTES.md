@@ -1,11 +1,11 @@
 # Notes
 
 ## Open questions about the spec
-- **Does a sag start from the supply as given, or as rounded?** I took the rounded one, which `Scan` prints, so two supplies that drive the glass alike rate alike. With 1/3 bias, `--supply 3005 --sag 10` covers 3003 mV down to 2700, where the other reading would stop at 2703. This never covers less than that reading, and at most one more supply.
+None.
 
 ## Rules that must always hold
 1. Every shape gets a wire crossing of its own, on pins that the design has.
-2. A design with too many shapes for its pins is refused, and a design that fits never is.
+2. A design with too many shapes and spares for its pins is refused, and a design that fits never is.
 3. A fading ghost never costs a life: catches and misses are the same on any glass.
 4. A life is lost only by a `miss` in the table, and once the last is gone the game stands still.
 5. The same design and presses always give the same game, and its whole state is sixteen bytes.
@@ -15,13 +15,16 @@
 9. A rating is a guarantee. On that wiring, with any presses and any supply that it covers, `play` never reports a lighter lit shade, a darker ghost or a lower contrast for any shape.
 10. A rating is no gloomier than the truth: some shape, pictures and covered supply give each of its figures.
 11. No allowed supply rates better than the one in the table.
+12. No shape is ever wired to a spare crossing.
+13. A design without spares gives the same answers as it did before there were any.
 
 ## Other rules that a user would notice
 - The sixteen bytes are the game's: lives, score, dice, beat timer, pace and the designer's cells. How dark each crystal is belongs to the glass, which the game can't read.
 - The pins are the row wires and the column wires together, one pin each. Buttons and power use none of them.
 - Presses come from a file, and the game isn't played live.
 - A supply that's too weak to tell lit from unlit is played, and the report shows its poor contrast. Rule 6 holds in the driver's steps, but voltages are whole millivolts, so the two can tie with a tiny `supply` or a `lag` near 49. A `supply` below the bias's divisor drives nothing.
-- Shapes fill each column from the top, in the order of the design, so that order decides which shape leaks into which.
+- Shapes and spares fill each column from the top, in the order of the design, so that order decides which shape leaks into which.
+- A rating is of the shapes where they are. A spare is never lit and is never rated, so by rules 10 and 11 a wiring in which no shape is just below another can rate better than one with dummy shapes, and have another best supply.
 - The bias is 1 over 1 + the square root of the rows, to the nearest. A `supply` is rounded down to a multiple of that divisor.
 - A time counts as the 20 ms tick that holds it, and a run includes the tick of its `end`.
 - The tick at 0 ms counts toward the first beat, so with `pace 25` the beats are at 480 ms, 980 ms and so on.
@@ -29,6 +32,7 @@
 - Cells wrap around at 256, and the score at 10,000. A `pace` that a move sets to 0 acts as 1.
 - The last life ends the game at once, even partway through a move. The glass is still scanned until the run ends.
 - `Worst` leaves out shapes that were always lit or never, and names the first of those that tie as printed.
+- A sag starts from the rounded supply, which `Scan` prints. With 1/3 bias, `--supply 3005 --sag 10` covers 3003 mV down to 2700.
 - A trimmed supply can be over 65,535 mV. `Rated` rates it as it is, though `--supply` and the table stop at 65,535.
 - `--want` is written in digits, with one or two more after a point if it has one. So `5.`, `5.370` and `1e1` are malformed.
 - `Fewest` groups thousands as `Wiring` does, as in `1,000 pins`. The table's numbers have no commas.
@@ -37,4 +41,4 @@
 - Where prints overlap, the later one shows, except where its soft edge is fainter than the ink below.
 - Frames have 36 shades, and the film loops. It has to go to a file that isn't one of the inputs.
 - Both files are UTF-8, and their lines may end with LF, CR LF or CR.
-- A number outside its range is refused, with the range in the message. Pins, millivolts and time constants go up to 65,535, sizes and coordinates to 32,767, pens and digit heights to 255, and the time of a press to 2^32 - 1 ms.
+- A number outside its range is refused, with the range in the message. Pins, millivolts and time constants go up to 65,535, sizes and coordinates to 32,767, pens, digit heights and one line's spares to 255, and the time of a press to 2^32 - 1 ms.
