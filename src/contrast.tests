@@ -25,7 +25,7 @@ fn measure(presses_text: Str) -> List<Reading> {
     shape unused nothing 0 0 | lives = 0
     shape spare nothing 0 0 | lives = 0
     """)
-  var device = Handheld.new(plan, wiring.assign(4, 4)), meter = Meter.new(4)
+  var device = Handheld.new(plan, wiring.assign(plan.layout, 4)), meter = Meter.new(4)
   _ = device.play(plan, presses.parse(presses_text, plan.buttons), (_, tick, now) => {
     meter.watch(tick, now.glass)
   })
@@ -80,7 +80,7 @@ fn watch_slides(slides: [Slide], rise_ms: u8, fall_ms: u8) -> (List<Reading>, Li
 
 // Returns the meter's readings, and the glass as it was after each tick.
 fn watch_run(plan: design.Design, presses_text: Str) -> (List<Reading>, List<Glass>) {
-  var device = Handheld.new(plan, wiring.assign(plan.shapes.size, plan.pins))
+  var device = Handheld.new(plan, wiring.assign(plan.layout, plan.pins))
   var meter = Meter.new(plan.shapes.size), seen = List<Glass>()
   _ = device.play(plan, presses.parse(presses_text, plan.buttons), (_, tick, now) => {
     meter.watch(tick, now.glass)

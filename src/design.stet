@@ -4,6 +4,7 @@ import ./crystal { Curve }
 import ./digits { Segment }
 import ./game { Move }
 import ./glass { Optics }
+import ./layout { Layout }
 import ./rulebook { Rulebook }
 import ./state { Condition, State }
 import ./wiring { Pins }
@@ -22,6 +23,7 @@ pub data Design {
   pins: Pins,
   optics: Optics,
   shapes: List<Shape>,
+  layout: Frozen<Layout>,
   prints: List<Print>,
   buttons: List<Text>,
   moves: List<Move>,
@@ -41,6 +43,7 @@ type Draft {
   arts: Map<Text, List<Stroke>> = Map(),
   open_art: Text? = none,
   shapes: List<Shape> = [],
+  layout: Layout = Layout.new(),
   shape_names: Set<Text> = Set(),
   prints: List<Print> = [],
 }
@@ -55,6 +58,7 @@ pub fn parse(text: Str) -> Design fails Mistake {
     pins: draft.pins else fail lacks,
     optics: draft.optics,
     shapes: draft.shapes,
+    layout: Frozen.of(draft.layout),
     prints: draft.prints,
     buttons: draft.book.buttons,
     moves: draft.book.moves,
@@ -92,7 +96,7 @@ fn Draft.read(edit self, edit line: Words) fails Mistake {
     "shape" => {
       name = @read_shape_name(edit line)
       figure = @read_figure(edit line)
-      @shapes.push(Shape { name, figure, conditions: @read_when_lit(edit line) })
+      @add_shape(Shape { name, figure, conditions: @read_when_lit(edit line) })
     }
     "digit" => @read_digit(edit line)
     "print" => {
@@ -103,6 +107,11 @@ fn Draft.read(edit self, edit line: Words) fails Mistake {
       fail line.mistake("a line can't start with `{keyword}`")
     }
   }
+}
+
+fn Draft.add_shape(edit self, take shape: Shape) {
+  @shapes.push(shape)
+  @layout.add_shape()
 }
 
 fn read_curve(edit line: Words) -> Curve fails Mistake {
@@ -150,6 +159,6 @@ fn Draft.read_digit(edit self, edit line: Words) fails Mistake {
     var conditions = copy shown_when
     conditions.push(:among(value, segment.values()))
     figure = Figure { strokes: [segment.stroke(height)], origin }
-    @shapes.push(Shape { name: "{name}.{segment.name}", figure, conditions })
+    @add_shape(Shape { name: "{name}.{segment.name}", figure, conditions })
   }
 }

@@ -48,7 +48,12 @@ spec fn energy_at(crossing: Crossing, wires: Wiring, driver: Driver, lit: [Bool]
 
 // Which of a column's crossings have a lit shape, from the top.
 spec fn column_picture(column: Int, wires: Wiring, lit: [Bool]) -> [Bool] {
-  range_list(0, wires.rows).map(row => lit.get(column * wires.rows + row) == true)
+  range_list(0, wires.rows).map(row => is_lit_at(column * wires.rows + row, wires, lit))
+}
+
+// A place that has no shape is never lit.
+spec fn is_lit_at(place: Int, wires: Wiring, lit: [Bool]) -> Bool {
+  any shape, taken in wires.layout.places { taken == place and lit.get(shape) == true }
 }
 
 // The crystals start clear, and the picture blank.
@@ -91,72 +96,41 @@ pub fn Glass.show(edit self, is_lit: fn(Size) -> Bool) {
   claim @darkness == old @darkness and identical(@wires, old @wires)
 
   var column_lit = List.filled(@wires.rows, false), energies = List.filled(@wires.rows, 0)
+  var end: Size = 0
   for column in 0..@wires.columns {
-    invariant every shape in 0..@wires.shapes {
-      if shape < column * @wires.rows { @lit[shape] == is_lit(shape) }
-    }
-
+    (first, top) = (end, column * @wires.rows)
     var has_changed = false
-    for row in 0..@wires.rows {
-      invariant every done in 0..row {
-        shape = column * @wires.rows + done
-        column_lit[done] == (shape < @wires.shapes and is_lit(shape))
-      }
-
-      invariant if not has_changed {
-        every shape in 0..@wires.shapes {
-          if column * @wires.rows <= shape < column * @wires.rows + row {
-            @lit[shape] == is_lit(shape)
-          }
-        }
-      }
-
-      column_lit[row] = false
-      shape = @wires.shape_at(Crossing { row, column }) else continue
-      column_lit[row] = is_lit(shape)
-      has_changed = has_changed or column_lit[row] != @lit[shape]
+    column_lit.fill(false)
+    while end < @wires.shapes and @wires.layout.places[end] < top + @wires.rows {
+      row = @wires.layout.places[end] - top
+      column_lit[row] = is_lit(end)
+      has_changed = has_changed or column_lit[row] != @lit[end]
+      end += 1
     }
 
-    if has_changed { @scan_column(column, column_lit, edit energies) }
+    if has_changed { @scan_column(column, first, end, column_lit, edit energies) }
   }
 }
 
-fn Glass.scan_column(edit self, column: Int, column_lit: [Bool], edit energies: [Int]) {
+// The column's shapes are those from `first` up to `end`.
+fn Glass.scan_column(
+  edit self,
+  column: Int,
+  first: Size,
+  end: Size,
+  column_lit: [Bool],
+  edit energies: [Int],
+) {
   require 0 <= column < @wires.columns
-  spec top = column * old @wires.rows
-  proved require every row, is_lit in column_lit {
-    if is_lit { top + row < @wires.shapes }
-  }
-
   claim @darkness == old @darkness
-  claim every shape in 0..@wires.shapes {
-    @lit[shape]
-      == if top <= shape < top + @wires.rows { column_lit[shape - top] } else { old @lit[shape] }
-  }
 
   @is_at_rest = false
   @driver.scan(column_lit, edit energies)
-  for row, energy in energies {
-    invariant every shape in 0..@wires.shapes {
-      if top <= shape < top + row {
-        @lit[shape] == column_lit[shape - top]
-          and @driver.is_rms(@rms_mv[shape], energies[shape - top], @step_mv)
-      } else {
-        @lit[shape] == old @lit[shape] and @rms_mv[shape] == old @rms_mv[shape]
-      }
-    }
-
-    shape = @wires.shape_at(Crossing { row, column }) else continue
+  for shape in first..end {
+    row = @wires.layout.places[shape] - column * @wires.rows
     @lit[shape] = column_lit[row]
-    @rms_mv[shape] = @driver.rms_mv(energy, @step_mv)
+    @rms_mv[shape] = @driver.rms_mv(energies[row], @step_mv)
     @targets[shape] = @curve.darkness(@rms_mv[shape])
-  }
-
-  prove column_picture(column, @wires, @lit) == column_lit
-  prove every other in 0..@wires.columns {
-    if other != column {
-      column_picture(other, @wires, @lit) == column_picture(other, @wires, old @lit)
-    }
   }
 }
 

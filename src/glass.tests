@@ -1,11 +1,13 @@
-fn four_rows(optics: Optics) -> Glass { Glass.new(wiring.assign(19, 9), optics) }
+import ./layouts { packed, spelled }
+
+fn four_rows(optics: Optics) -> Glass { Glass.new(wiring.assign(packed(19), 9), optics) }
 
 fn settle(edit glass: Glass) {
   while glass.respond() {}
 }
 
 test "a shape darkens quickly and fades slowly" {
-  var glass = Glass.new(wiring.assign(1, 2), Optics { lag: 0, rise_ms: 20, fall_ms: 60 })
+  var glass = Glass.new(wiring.assign(packed(1), 2), Optics { lag: 0, rise_ms: 20, fall_ms: 60 })
   var seen = List<Int>()
   for is_lit in [true, true, true, false, false] {
     glass.show(_ => is_lit)
@@ -29,7 +31,7 @@ test "an unlit shape is a ghost, and more so just after a lit one in its column"
 
 test "more rows give less contrast" {
   gaps = [57, 30, 18, 15].map(pins => {
-    var glass = Glass.new(wiring.assign(56, pins), Optics { lag: 0 })
+    var glass = Glass.new(wiring.assign(packed(56), pins), Optics { lag: 0 })
     glass.show(shape => shape == 0)
     glass.rms_mv[0] - glass.rms_mv[55]
   })
@@ -43,14 +45,16 @@ test "a supply that's given is kept, to a whole millivolt in each step" {
 
 // Each is 3000 mV over the sum of a lit and an unlit shape's RMS in steps, rounded, times the bias.
 test "with no supply given, it's trimmed to suit the crystal" {
-  supplies =
-    [57, 30, 22, 18, 15].map(pins => Glass.new(wiring.assign(56, pins), Optics {}).supply_mv())
+  supplies = [57, 30, 22, 18, 15].map(
+    pins => Glass.new(wiring.assign(packed(56), pins), Optics {}).supply_mv()
+  )
   expect supplies == [3000, 2622, 3087, 3294, 4044]
 }
 
 test "a trimmed supply puts lit and unlit shapes either side of the curve's middle" (curve: Curve) {
   rows = each(1, 2, 3, 4, 7, 12, 40)
-  var glass = Glass.new(wiring.assign(rows * (rows + 1), 2 * rows + 1), Optics { curve, lag: 0 })
+  var glass =
+    Glass.new(wiring.assign(packed(rows * (rows + 1)), 2 * rows + 1), Optics { curve, lag: 0 })
   glass.show(shape => shape == 0)
 
   // The step is a whole millivolt, and the middle and both voltages are rounded too.
@@ -79,4 +83,26 @@ test "without headroom, a lit shape can tie with an unlit one" {
   })
 
   expect voltages == [(0, 0), (68, 68), (206, 204)]
+}
+
+type Order = List<Bool> where it.size <= 20
+type Pictures = List<u32> where it.size <= 6
+
+test "a spare is scanned as a shape that's never lit" (
+  is_shape: Order,
+  pictures: Pictures,
+  optics: Optics,
+) {
+  order = is_shape.map(it_is => if it_is { "s" } else { "-" }).join("")
+  places = List.filled_by(order.size, place => place).filter(place => is_shape[place])
+  pins = each(9, 10, 12, 21)
+  var spared = Glass.new(wiring.assign(spelled(order), pins), optics)
+  var dummied = Glass.new(wiring.assign(packed(order.size), pins), optics)
+  for picture in pictures {
+    spared.show(shape => ((picture >> places[shape]) & 1) == 1)
+    dummied.show(place => is_shape[place] and ((picture >> place) & 1) == 1)
+    _ = (spared.respond(), dummied.respond())
+    expect spared.rms_mv == places.map(place => dummied.rms_mv[place])
+    expect spared.darkness == places.map(place => dummied.darkness[place])
+  }
 }

@@ -22,7 +22,7 @@ fn script_of(taps: [Tap], ticks: Int) -> Script {
 }
 
 fn history(plan: Design, pins: Pins, script: Script) -> List<(State, Tally)> {
-  var device = Handheld.new(plan, wiring.assign(plan.shapes.size, pins))
+  var device = Handheld.new(plan, wiring.assign(plan.layout, pins))
   var seen = List<(State, Tally)>()
   _ = device.play(plan, script, (_, tick, now) => seen.push((now.state, tick.tally)))
   seen
@@ -84,7 +84,7 @@ fn dodge(landing: Int) -> (Tally, List<Int>) {
     shape first nothing 0 0 | hand = 1
     shape second nothing 0 0 | hand = 2
     """)
-  var device = Handheld.new(plan, wiring.assign(2, 3))
+  var device = Handheld.new(plan, wiring.assign(plan.layout, 3))
   for _ in 0..199 { _ = device.tick(plan, []) }
   tally = device.tick(plan, [0]).tally
   (tally, device.glass.darkness.map(darkness => Int(darkness) / 1000))
@@ -120,7 +120,7 @@ test "every tick matches a plain version that skips no work" (
   taps: List<Tap>,
 ) {
   plan = drip(Optics { rise_ms, fall_ms, lag })
-  wires = wiring.assign(plan.shapes.size, pins)
+  wires = wiring.assign(plan.layout, pins)
   var device = Handheld.new(plan, wires), expected = List.filled(wires.shapes, 0)
   bias = device.glass.driver.bias
   step_mv = device.glass.supply_mv() / bias

@@ -64,7 +64,7 @@ fn load_design(path: Path, pins: Pins?, supply_mv: u16? = none) -> (Design, Wiri
   }
 
   plan.optics.supply_mv = supply_mv else plan.optics.supply_mv
-  wires = wiring.assign(plan.shapes.size, pins else plan.pins) catch e {
+  wires = wiring.assign(plan.layout, pins else plan.pins) catch e {
     fail Failure { trouble: :refused, message: "{e}" }
   }
 
@@ -117,7 +117,7 @@ fn rate_design(optics: Optics, wires: Wiring, rate: Rate) -> Text fails Failure 
 
   glass = Glass.new(wires, optics)
   rated = Rater.new(glass.driver, glass.curve, rate.sag).rate(glass.step_mv)
-  choices = rating.choices(wires.shapes, optics, rate.sag, u16(rate.ghost * crystal.black / 100))
+  choices = rating.choices(wires.layout, optics, rate.sag, u16(rate.ghost * crystal.black / 100))
   fewest = rate.want.map(want => report.fewest_line(rating.first_to_meet(choices, want))) else ""
   "{report.rating_summary(glass, rated)}{fewest}\n{report.choice_table(choices)}"
 }

@@ -6,6 +6,7 @@ import ./contrast
 import ./crystal { Curve, Darkness }
 import ./driver { Driver }
 import ./glass { Glass, Optics }
+import ./layout { Layout }
 import ./wiring { Wiring }
 
 // The percentage of its voltage that a supply may lose.
@@ -159,8 +160,13 @@ fn best_choice(wires: Wiring, optics: Optics, sag: Sag, ghost_limit: Darkness) -
   Choice { wires, supply_mv: Int(step_mv) * rater.driver.bias, rating: rater.rate(step_mv) }
 }
 
-pub fn choices(shapes: Size, optics: Optics, sag: Sag, ghost_limit: Darkness) -> List<Choice> {
-  wiring.choices(shapes).map(wires => best_choice(wires, optics, sag, ghost_limit))
+pub fn choices(
+  layout: Frozen<Layout>,
+  optics: Optics,
+  sag: Sag,
+  ghost_limit: Darkness,
+) -> List<Choice> {
+  wiring.choices(layout).map(wires => best_choice(wires, optics, sag, ghost_limit))
 }
 
 // A contrast that a designer wants.

@@ -1,4 +1,5 @@
 import ./glass { Glass, Optics }
+import ./layouts { packed }
 import ./wiring { Wiring }
 
 // A narrow curve at a low voltage keeps the plain versions quick, and makes rounding matter.
@@ -58,14 +59,14 @@ test "a rating is the worst of every shape, picture and covered supply" (
   step_mv: Step,
   sag: Sag,
 ) {
-  wires = wiring.assign(layout.shapes, layout.pins)
+  wires = wiring.assign(packed(layout.shapes), layout.pins)
   rater = rater_for(wires, small.optics(), sag)
   expect rater.rate(u16(step_mv))
     == plain_rating(wires, small.optics(), step_mv * rater.driver.bias, sag)
 }
 
 test "the lowest contrast can be between the ends of the sag" {
-  wires = wiring.assign(9, 6)
+  wires = wiring.assign(packed(9), 6)
   optics = SmallGlass { threshold_mv: 10, span_mv: 29, lag: 45 }.optics()
   rater = rater_for(wires, optics, 10)
   dips = List.filled_by(60, step_mv => u16(step_mv)).filter(step_mv => {

@@ -11,7 +11,7 @@ import ./state { State }
 import ./wiring { Crossing, Wiring }
 
 fn wiring_summary(wires: Wiring) -> Text {
-  shapes = wires.shapes.with_noun("shape", "shapes")
+  shapes = wiring.count_text(wires.shapes, wires.layout.spares())
   rows = wires.rows.with_noun("row", "rows")
   columns = wires.columns.with_noun("column", "columns")
   pins = wires.pins().with_noun("pin", "pins")

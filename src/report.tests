@@ -11,7 +11,7 @@ const never_lit = Reading { strongest_unlit_mv: 2000 }
 fn report_lines(readings: [Reading]) -> List<Text> {
   shape_lines = List.filled_by(readings.size, at => "shape s{at} nothing 0 0\n")
   plan = design.parse("screen 1 1\npins 9\nart nothing\n" + shape_lines.join(""))
-  glass = Glass.new(wiring.assign(readings.size, plan.pins), Optics {})
+  glass = Glass.new(wiring.assign(plan.layout, plan.pins), Optics {})
   contrast_report(plan.shapes, glass, readings).lines().map(line => "{line}")
 }
 

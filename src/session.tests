@@ -31,7 +31,7 @@ const whole_design = """
 fn run_whole(plan: Design, pins: wiring.Pins) -> Int {
   session = Session {
     plan,
-    wires: wiring.assign(plan.shapes.size, pins),
+    wires: wiring.assign(plan.layout, pins),
     script: presses.parse("20 go\n180 end", ["go"]),
     has_log: true,
     still_ticks: Set.of([4]),

@@ -1,55 +1,67 @@
 // Gives each shape a crossing of one row wire and one column wire. Each wire takes one pin.
+import ./layout { Layout }
 
 pub type Pins = Int where 2 <= it <= 65_535
 
 pub data Crossing { row: Int, column: Int }
 
-// Shapes are numbered from 0, and fill each column from the top before they start the next.
-pub type Wiring { pub readonly shapes: Size, pub readonly rows: Int, pub readonly columns: Int }
-  where 1 <= rows <= 32_767 and 0 <= columns <= 65_535
-  claim @shapes <= @rows * @columns
+// Shapes are numbered from 0. The layout's places fill each column from the top before they start
+// the next.
+pub type Wiring {
+  pub readonly layout: Frozen<Layout>,
+  pub readonly shapes: Size,
+  pub readonly rows: Int,
+  pub readonly columns: Int,
+} where 1 <= rows <= 32_767 and 0 <= columns <= 65_535
+  claim @shapes == @layout.places.size and @layout.size <= @rows * @columns
 
-pub data TooManyShapes { shapes: Size, pins: Pins }
+pub data TooManyShapes { shapes: Size, spares: Size, pins: Pins }
 
 pub TooManyShapes is Shown {
   fn text(self) -> Text {
-    "{@shapes.with_commas()} shapes are too many for {@pins.with_commas()} pins, whose wires cross at most "
+    "{count_text(@shapes, @spares)} are too many for {@pins.with_commas()} pins, whose wires cross at most "
       + capacity(@pins).with_noun("time", "times")
   }
+}
+
+pub fn count_text(shapes: Size, spares: Size) -> Text {
+  text = shapes.with_noun("shape", "shapes")
+  if spares == 0 { text } else { "{text} and {spares.with_noun("spare", "spares")}" }
 }
 
 // The most crossings come from splitting the pins evenly.
 fn capacity(pins: Pins) -> Int { (pins / 2) * (pins - pins / 2) }
 
 // Uses as few rows as it can, since each further row takes contrast from every shape.
-pub fn assign(shapes: Size, pins: Pins) -> Wiring fails TooManyShapes {
+pub fn assign(layout: Frozen<Layout>, pins: Pins) -> Wiring fails TooManyShapes {
   claim if succeeds {
-    result.shapes == shapes and result.rows + result.columns <= pins
+    identical(result.layout, layout) and result.rows + result.columns <= pins
   }
 
   // It refuses only if no split of the pins has enough crossings.
   claim if fails {
-    every rows in 1..pins { rows * (pins - rows) < shapes }
+    every rows in 1..pins { rows * (pins - rows) < layout.size }
   }
 
   claim if succeeds {
-    every rows in 1..result.rows { rows * (pins - rows) < shapes }
+    every rows in 1..result.rows { rows * (pins - rows) < layout.size }
   }
 
+  shapes = layout.places.size
   for rows in 1..pins / 2 + 1 {
-    if shapes <= rows * (pins - rows) {
-      return Wiring { shapes, rows, columns: shapes.ceil_div(rows) }
+    if layout.size <= rows * (pins - rows) {
+      return Wiring { layout, shapes, rows, columns: layout.size.ceil_div(rows) }
     }
   }
 
-  fail TooManyShapes { shapes, pins }
+  fail TooManyShapes { shapes, spares: layout.spares(), pins }
 }
 
-// Returns each different wiring that some count of pins gives these shapes, fewest pins first.
-pub fn choices(shapes: Size) -> List<Wiring> {
+// Returns each different wiring that some count of pins gives this layout, fewest pins first.
+pub fn choices(layout: Frozen<Layout>) -> List<Wiring> {
   var found = List<Wiring>()
   for pins in 2..=65_535 {
-    wiring = assign(shapes, pins) catch TooManyShapes(_) { continue }
+    wiring = assign(layout, pins) catch TooManyShapes(_) { continue }
     if found.last()?.rows != wiring.rows { found.push(wiring) }
   }
 
@@ -61,17 +73,18 @@ pub fn Wiring.pins(self) -> Int { @rows + @columns }
 pub fn Wiring.crossing(self, shape: Size) -> Crossing {
   require shape < @shapes
   claim 0 <= result.row < @rows and 0 <= result.column < @columns
+  claim result.column * @rows + result.row == @layout.places[shape]
 
-  Crossing { row: shape % @rows, column: shape / @rows }
+  place = @layout.places[shape]
+  Crossing { row: place % @rows, column: place / @rows }
 }
 
-// Returns none for a spare crossing.
+// Returns none for a spare, and for an empty crossing at the end.
 pub fn Wiring.shape_at(self, crossing: Crossing) -> Size? {
   require 0 <= crossing.row < @rows, 0 <= crossing.column < @columns
   claim if result is some(shape) { shape < @shapes and @crossing(shape) == crossing }
 
-  shape = crossing.column * @rows + crossing.row
-  if shape < @shapes { shape } else { none }
+  @layout.shape_at(crossing.column * @rows + crossing.row)
 }
 
 pub proof fn no_crossing_is_shared(wiring: Wiring, first: Size, second: Size) {

@@ -1,5 +1,7 @@
-fn split(shapes: Size, pins: Pins) -> (Int, Int) {
-  wiring = assign(shapes, pins)
+import ./layouts { packed, spelled }
+
+fn split(shapes: Size, pins: Pins, spares: Size = 0) -> (Int, Int) {
+  wiring = assign(packed(shapes, spares), pins)
   (wiring.rows, wiring.columns)
 }
 
@@ -8,33 +10,51 @@ test "fewer pins take more rows" {
   expect split(56, 56) == (2, 28)
   expect split(56, 18) == (4, 14)
   expect split(56, 15) == (7, 8)
-  expect split(56, 14) fails TooManyShapes { shapes: 56, pins: 14 }
+  expect split(56, 14) fails TooManyShapes { shapes: 56, spares: 0, pins: 14 }
 }
 
 test "the smallest and the largest packages" {
   expect split(0, 2) == (1, 0)
   expect split(1, 2) == (1, 1)
   expect split(2, 2) fails TooManyShapes { .. }
-  expect split(32_767 * 32_768, 65_535) == (32_767, 32_768)
-  expect split(32_767 * 32_768 + 1, 65_535) fails TooManyShapes { .. }
+  expect split(1, 65_535, spares: 32_767 * 32_768 - 1) == (32_767, 32_768)
+  expect split(2, 65_535, spares: 32_767 * 32_768 - 1) fails TooManyShapes { .. }
 }
 
 test "a full grid uses each crossing once, and one more shape is refused" {
   pins = each(2..20)
-  wiring = assign(capacity(pins), pins)
+  wiring = assign(packed(capacity(pins)), pins)
   crossings = Set.of(List.filled_by(wiring.shapes, shape => wiring.crossing(shape)))
   expect crossings.size == wiring.rows * wiring.columns
-  expect assign(capacity(pins) + 1, pins) fails TooManyShapes { .. }
+  expect assign(packed(capacity(pins) + 1), pins) fails TooManyShapes { .. }
 }
 
 test "the last column may have spare crossings" {
-  wiring = assign(5, 5)
+  wiring = assign(packed(5), 5)
   expect wiring.shape_at(Crossing { row: 0, column: 2 }) == 4
   expect wiring.shape_at(Crossing { row: 1, column: 2 }) is none
 }
 
+test "spares count in choosing the rows and columns, even at the end" {
+  expect split(4, 5) == (1, 4)
+  expect split(4, 5, spares: 1) == (2, 3)
+  expect split(0, 6, spares: 4) == (1, 4)
+  expect split(4, 4, spares: 1) fails TooManyShapes { shapes: 4, spares: 1, pins: 4 }
+}
+
+test "shapes skip the spares, across the end of a column too" {
+  wiring = assign(spelled("a---bc--"), 6)
+  expect List.filled_by(3, shape => wiring.crossing(shape)) == [
+    Crossing { row: 0, column: 0 },
+    Crossing { row: 0, column: 2 },
+    Crossing { row: 1, column: 2 },
+  ]
+  expect List.filled_by(4, column => wiring.shape_at(Crossing { row: 1, column }))
+    == [none, none, some(2), none]
+}
+
 fn splits(shapes: Size) -> List<(Int, Int)> {
-  choices(shapes).map(wiring => (wiring.rows, wiring.columns))
+  choices(packed(shapes)).map(wiring => (wiring.rows, wiring.columns))
 }
 
 test splits {
