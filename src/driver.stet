@@ -150,17 +150,22 @@ spec fn Driver.is_own_slot(self, is_lit: Bool, added: Int) -> Bool {
   if is_lit { added > @selection_energy() } else { added < @selection_energy() }
 }
 
-// Returns the least energy that any picture gives a lit shape, or the most that it gives an unlit
-// one. The worst place is below a shape that's the opposite, and the top row has none above it.
-pub fn Driver.worst_energy(self, is_lit: Bool) -> Int {
-  claim result == @energy_bound(is_lit) and result >= 0
+// What's just above a shape in its column, and so leaks into it. A spare is never lit.
+pub type Above = edge | spare | shape
 
-  worst_row = min(1, @rows - 1)
-  picture = List.filled_by(@rows, row => (row == worst_row) == is_lit)
-  var energies = List.filled(@rows, 0)
+// Returns the least energy that any picture gives a lit shape with this above it, or the most that
+// it gives an unlit one. The worst is to be below a shape that's the opposite.
+pub fn Driver.worst_energy(self, is_lit: Bool, above: Above) -> Int {
+  require above is :edge or @rows > 1
+  claim result == @energy_bound(is_lit, above) and result >= 0
+
+  row = if above is :edge { 0 } else { 1 }
+  var picture = List.filled(@rows, false), energies = List.filled(@rows, 0)
+  picture[0] = above is :shape and not is_lit
+  picture[row] = is_lit
   @scan(picture, edit energies)
-  proof energy_is_bounded(self, picture, worst_row)
-  energies[worst_row]
+  proof energy_is_bounded(self, picture, row, above)
+  energies[row]
 }
 
 // Returns the steady voltage that has the same energy, its root mean square, for a step of

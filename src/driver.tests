@@ -92,15 +92,20 @@ test "the trimmed step is the nearest whole millivolt to the exact one, on any n
 }
 
 test "the worst energies are the extremes of every picture" {
-  (rows, lag) = (each(1..8), each(0, 1, 10, 49))
-  var lit_energies = List<Int>(), unlit_energies = List<Int>()
+  (rows, lag, is_lit) = (each(1..8), each(0, 1, 10, 49), each(true, false))
+  var seen = Map<Above, List<Int>>()
   for picture in 0..1 << rows {
     lit = List.filled_by(rows, row => ((picture >> row) & 1) == 1)
     for row, energy in scanned(lit, lag) {
-      if lit[row] { lit_energies.push(energy) } else { unlit_energies.push(energy) }
+      if lit[row] != is_lit { continue }
+      seen.get_or_insert(if row == 0 { :edge } else { :shape }, []).push(energy)
+      if row > 0 and not lit[row - 1] { seen.get_or_insert(:spare, []).push(energy) }
     }
   }
 
-  expect lit_energies.min() == Driver.new(rows, lag).worst_energy(true)
-  expect unlit_energies.max() == Driver.new(rows, lag).worst_energy(false)
+  expect seen.size == if rows == 1 { 1 } else { 3 }
+  for above, energies in seen {
+    worst = if is_lit { energies.min() } else { energies.max() }
+    expect worst == Driver.new(rows, lag).worst_energy(is_lit, above)
+  }
 }

@@ -75,22 +75,29 @@ pub proof fn lit_gets_more_millivolts(
   }
 }
 
-// The lag costs the top row its share of a slot, and a row below its opposite twice that.
-pub spec fn Driver.energy_bound(self, is_lit: Bool) -> Int {
+// The lag costs the top row its share of a slot, and a row below its opposite twice that. An unlit
+// shape below a spare loses nothing, since the column is already at its level.
+pub spec fn Driver.energy_bound(self, is_lit: Bool, above: Above) -> Int {
   opaque
-  lost = if @rows == 1 { @lag } else { 2 * @lag }
+  lost = match above {
+    :edge => @lag
+    :spare => if is_lit { 2 * @lag } else { 0 }
+    :shape => 2 * @lag
+  }
+
   lead = 4 * (@bias - 1) * (slot_parts - lost)
   if is_lit { @dividing_energy() + lead } else { @dividing_energy() - lead }
 }
 
-// No picture takes a shape past that bound, and any with its opposite above it reaches it.
-pub proof fn energy_is_bounded(driver: Driver, lit: [Bool], row: Int) {
+// No picture takes a shape past that bound. Any reaches it, unless it has a like shape above.
+pub proof fn energy_is_bounded(driver: Driver, lit: [Bool], row: Int, above: Above) {
   require lit.size == driver.rows, 0 <= row < driver.rows
-  claim driver.energy(lit, row) >= 0 and driver.energy_bound(lit[row]) >= 0
-  claim if lit[row] { driver.energy(lit, row) >= driver.energy_bound(true) }
-  claim if not lit[row] { driver.energy(lit, row) <= driver.energy_bound(false) }
-  claim if driver.rows == 1 or (row > 0 and lit[row - 1] != lit[row]) {
-    driver.energy(lit, row) == driver.energy_bound(lit[row])
+  require (above is :edge) == (row == 0), above is not :spare or not lit[row - 1]
+  claim driver.energy(lit, row) >= 0 and driver.energy_bound(lit[row], above) >= 0
+  claim if lit[row] { driver.energy(lit, row) >= driver.energy_bound(true, above) }
+  claim if not lit[row] { driver.energy(lit, row) <= driver.energy_bound(false, above) }
+  claim if above is not :shape or lit[row - 1] != lit[row] {
+    driver.energy(lit, row) == driver.energy_bound(lit[row], above)
   }
 
   only_own_slot_differs(driver, :positive, lit, row, driver.rows)

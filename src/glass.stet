@@ -190,10 +190,14 @@ pub proof fn lit_is_driven_harder(glass: Glass, lit: Size, unlit: Size) {
 }
 
 // In any picture, a shape's voltage is no worse than `bound_mv`, which the driver's bound gives.
-// It's just that if the glass has one row, or the shape above is its opposite.
+// It's just that if no shape is above it, or the one that is is its opposite.
 pub proof fn voltage_is_bounded(glass: Glass, shape: Size, bound_mv: Int) {
   require shape < glass.wires.shapes
-  require glass.driver.is_rms(bound_mv, glass.driver.energy_bound(glass.lit[shape]), glass.step_mv)
+  require glass.driver.is_rms(
+    bound_mv,
+    glass.driver.energy_bound(glass.lit[shape], glass.wires.above(shape)),
+    glass.step_mv,
+  )
   claim if glass.lit[shape] {
     glass.rms_mv[shape] >= bound_mv
   } else {
@@ -204,10 +208,12 @@ pub proof fn voltage_is_bounded(glass: Glass, shape: Size, bound_mv: Int) {
 
   crossing = glass.wires.crossing(shape)
   picture = column_picture(crossing.column, glass.wires, glass.lit)
-  driver.energy_is_bounded(glass.driver, picture, crossing.row)
+  driver.energy_is_bounded(glass.driver, picture, crossing.row, glass.wires.above(shape))
   (mv, step_mv) = (glass.rms_mv[shape], glass.step_mv)
-  (energy, bound) =
-    (glass.driver.energy(picture, crossing.row), glass.driver.energy_bound(glass.lit[shape]))
+  (energy, bound) = (
+    glass.driver.energy(picture, crossing.row),
+    glass.driver.energy_bound(glass.lit[shape], glass.wires.above(shape)),
+  )
   if bound <= energy {
     driver.rms_rises(glass.driver, bound_mv, bound, step_mv, mv, energy, step_mv)
   }
@@ -218,5 +224,5 @@ pub proof fn voltage_is_bounded(glass: Glass, shape: Size, bound_mv: Int) {
 }
 
 pub spec fn Glass.is_at_its_worst(self, shape: Size) -> Bool {
-  @wires.rows == 1 or (shape % @wires.rows > 0 and @lit.get(shape - 1) != @lit.get(shape))
+  @wires.above(shape) is not :shape or @lit.get(shape - 1) != @lit.get(shape)
 }

@@ -116,7 +116,7 @@ fn rate_design(optics: Optics, wires: Wiring, rate: Rate) -> Text fails Failure 
   }
 
   glass = Glass.new(wires, optics)
-  rated = Rater.new(glass.driver, glass.curve, rate.sag).rate(glass.step_mv)
+  rated = Rater.new(wires, optics, rate.sag).rate(glass.step_mv)
   choices = rating.choices(wires.layout, optics, rate.sag, u16(rate.ghost * crystal.black / 100))
   fewest = rate.want.map(want => report.fewest_line(rating.first_to_meet(choices, want))) else ""
   "{report.rating_summary(glass, rated)}{fewest}\n{report.choice_table(choices)}"

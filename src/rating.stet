@@ -4,7 +4,7 @@ part rating_lemmas
 
 import ./contrast
 import ./crystal { Curve, Darkness }
-import ./driver { Driver }
+import ./driver { Above, Driver }
 import ./glass { Glass, Optics }
 import ./layout { Layout }
 import ./wiring { Wiring }
@@ -15,22 +15,56 @@ pub type Sag = Int where 0 <= it <= 50
 // The lightest lit shade, the darkest ghost, and the lowest contrast in hundredths.
 pub data Rating { lit: Darkness, ghost: Darkness, contrast: Int }
 
-// The second row has both the weakest lit shape and the strongest ghost, on any supply. So two
-// energies stand for every shape and picture.
-pub type Rater { driver: Driver, curve: Curve, sag: Sag, lit_energy: Int, ghost_energy: Int }
-  claim @lit_energy == @driver.energy_bound(true) and @lit_energy >= 0
-  claim @ghost_energy == @driver.energy_bound(false) and @ghost_energy >= 0
+// The energies of a shape with this above it, in its worst pictures.
+data Extremes { above: Above, lit_energy: Int, ghost_energy: Int }
 
-pub fn Rater.new(driver: Driver, curve: Curve, sag: Sag) -> Rater {
-  claim identical(result.driver, driver) and result.curve == curve and result.sag == sag
-
-  Rater {
-    driver,
-    curve,
-    sag,
-    lit_energy: driver.worst_energy(true),
-    ghost_energy: driver.worst_energy(false),
+fn extremes(driver: Driver, above: Above) -> Extremes {
+  Extremes {
+    above,
+    lit_energy: driver.worst_energy(true, above),
+    ghost_energy: driver.worst_energy(false, above),
   }
+}
+
+// On any supply, `faintest` has the weakest lit shade and `ghostliest` the strongest ghost, and one
+// of them has the lowest contrast. So two shapes stand for them all.
+pub type Rater {
+  wires: Wiring,
+  driver: Driver,
+  curve: Curve,
+  sag: Sag,
+  faintest: Extremes,
+  ghostliest: Extremes,
+}
+
+pub fn Rater.new(wires: Wiring, optics: Optics, sag: Sag) -> Rater {
+  require wires.shapes > 0
+
+  scanner = Driver.new(wires.rows, optics.lag)
+  (faintest, ghostliest) = worst_placed(wires)
+  Rater {
+    wires,
+    driver: scanner,
+    curve: optics.curve,
+    sag,
+    faintest: extremes(scanner, faintest),
+    ghostliest: extremes(scanner, ghostliest),
+  }
+}
+
+// Returns what's above the faintest shape, and above the ghostliest. A shape below another is both.
+// Failing that, one below a spare is fainter than one in the top row, but has less of a ghost.
+fn worst_placed(wires: Wiring) -> (Above, Above) {
+  var has_edge = false, has_spare = false
+  for shape in 0..wires.shapes {
+    match wires.above(shape) {
+      :edge => has_edge = true
+      :spare => has_spare = true
+      :shape => return (:shape, :shape)
+    }
+  }
+
+  (if has_spare { :spare } else { :edge }, if has_edge { :edge } else { :spare })
 }
 
 // Some supply from this step's own down to the end of its sag rounds down to `covered_mv`.
@@ -40,15 +74,23 @@ spec fn Rater.covers(self, step_mv: Int, covered_mv: Int) -> Bool {
 
 fn Rater.sagged(self, step_mv: u16) -> u16 { u16(Int(step_mv) * (100 - @sag) / 100) }
 
-fn Rater.lit(self, step_mv: u16) -> Darkness {
-  @curve.darkness(@driver.rms_mv(@lit_energy, step_mv))
+fn Rater.shade(self, energy: Int, step_mv: u16) -> Darkness {
+  @curve.darkness(@driver.rms_mv(energy, step_mv))
 }
 
-fn Rater.ghost(self, step_mv: u16) -> Darkness {
-  @curve.darkness(@driver.rms_mv(@ghost_energy, step_mv))
+fn Rater.lit(self, step_mv: u16) -> Darkness { @shade(@faintest.lit_energy, step_mv) }
+
+fn Rater.ghost(self, step_mv: u16) -> Darkness { @shade(@ghostliest.ghost_energy, step_mv) }
+
+fn Rater.contrast_of(self, shape: Extremes, step_mv: u16) -> Int {
+  contrast.ratio(@shade(shape.lit_energy, step_mv), @shade(shape.ghost_energy, step_mv))
 }
 
-fn Rater.contrast(self, step_mv: u16) -> Int { contrast.ratio(@lit(step_mv), @ghost(step_mv)) }
+// A contrast is between one shape's own shades, so it can beat that of `lit` and `ghost`.
+fn Rater.contrast(self, step_mv: u16) -> Int {
+  first = @contrast_of(@faintest, step_mv)
+  if @ghostliest == @faintest { first } else { min(first, @contrast_of(@ghostliest, step_mv)) }
+}
 
 pub fn Rater.rate(self, step_mv: u16) -> Rating {
   claim result.lit == @lit(@sagged(step_mv)) and result.ghost == @ghost(step_mv)
@@ -155,7 +197,7 @@ fn last_lowest(contrasts: [Int], low_mv: u16, high_mv: u16) -> u16 {
 pub data Choice { wires: Wiring, supply_mv: Int, rating: Rating }
 
 fn best_choice(wires: Wiring, optics: Optics, sag: Sag, ghost_limit: Darkness) -> Choice {
-  rater = Rater.new(Driver.new(wires.rows, optics.lag), optics.curve, sag)
+  rater = Rater.new(wires, optics, sag)
   step_mv = rater.best_step(ghost_limit)
   Choice { wires, supply_mv: Int(step_mv) * rater.driver.bias, rating: rater.rate(step_mv) }
 }

@@ -1,5 +1,5 @@
 import ./glass { Glass, Optics }
-import ./layouts { packed }
+import ./layouts { packed, spelled }
 import ./wiring { Wiring }
 
 // A narrow curve at a low voltage keeps the plain versions quick, and makes rounding matter.
@@ -12,8 +12,11 @@ fn SmallGlass.optics(self) -> Optics {
   Optics { curve: Curve { threshold_mv: u16(@threshold_mv), saturation_mv }, lag: @lag }
 }
 
-fn rater_for(wires: Wiring, optics: Optics, sag: Sag) -> Rater {
-  Rater.new(Driver.new(wires.rows, optics.lag), optics.curve, sag)
+// The glass has this many rows, and a shape below another if it has room.
+fn rater_for(rows: Int, lag: driver.Lag, curve: Curve, sag: Sag) -> Rater {
+  wires = wiring.assign(packed(2, rows * (rows + 1) - 2), 2 * rows + 1)
+  expect wires.rows == rows
+  Rater.new(wires, Optics { curve, lag }, sag)
 }
 
 // The plain version shows every picture on a real glass, at every millivolt that the sag covers.
@@ -44,7 +47,7 @@ fn plain_rating(wires: Wiring, optics: Optics, supply_mv: Int, sag: Sag) -> Rati
   worst
 }
 
-// These have 1, 1, 2, 2 and 3 rows, and the fourth has a spare crossing.
+// These have 1, 1, 2, 2 and 3 rows, and the fourth has an empty crossing.
 table SmallWiring | shapes: Size | pins: wiring.Pins {
   lone            | 1            | 2
   one_row         | 3            | 4
@@ -60,15 +63,49 @@ test "a rating is the worst of every shape, picture and covered supply" (
   sag: Sag,
 ) {
   wires = wiring.assign(packed(layout.shapes), layout.pins)
-  rater = rater_for(wires, small.optics(), sag)
+  rater = Rater.new(wires, small.optics(), sag)
   expect rater.rate(u16(step_mv))
     == plain_rating(wires, small.optics(), step_mv * rater.driver.bias, sag)
+}
+
+test "so is a rating with spares, wherever they are" {
+  optics = SmallGlass { threshold_mv: 20, span_mv: 59, lag: 30 }.optics()
+  (crossings, pins) = each((3, 4), (4, 4), (7, 6))
+  for pattern in 1..1 << crossings {
+    order = List.filled_by(crossings, at => if ((pattern >> at) & 1) == 1 { "s" } else { "-" })
+    wires = wiring.assign(spelled(order.join("")), pins)
+    rater = Rater.new(wires, optics, 5)
+    expect rater.rate(40) == plain_rating(wires, optics, 40 * rater.driver.bias, 5)
+  }
+}
+
+// In these, no shape is below another. They're in the top row, below spares, or some of each.
+const lonely_orders: List<Text> = ["a-b-", "-a-b", "-ab-", "a--b", "a-b-c-d-e", "--a--b-c-"]
+
+fn lonely(order: Str) -> Wiring {
+  wiring.assign(spelled(order), if order.size == 4 { 4 } else { 6 })
+}
+
+test "where no shape is below another, a rating is still just the worst that happens" (
+  small: SmallGlass,
+  step_mv: Step,
+  sag: Sag,
+) {
+  wires = lonely(each(lonely_orders))
+  rater = Rater.new(wires, small.optics(), sag)
+  expect rater.rate(u16(step_mv))
+    == plain_rating(wires, small.optics(), step_mv * rater.driver.bias, sag)
+}
+
+test "a contrast doesn't pair one shape's lit shade with another's ghost" {
+  rated = Rater.new(lonely("a--b"), Optics { lag: 30 }, 0).rate(1400)
+  expect rated.contrast > contrast.ratio(rated.lit, rated.ghost)
 }
 
 test "the lowest contrast can be between the ends of the sag" {
   wires = wiring.assign(packed(9), 6)
   optics = SmallGlass { threshold_mv: 10, span_mv: 29, lag: 45 }.optics()
-  rater = rater_for(wires, optics, 10)
+  rater = Rater.new(wires, optics, 10)
   dips = List.filled_by(60, step_mv => u16(step_mv)).filter(step_mv => {
     rater.rate(step_mv).contrast
       < min(rater.contrast(rater.sagged(step_mv)), rater.contrast(step_mv))
@@ -81,7 +118,7 @@ test "the lowest contrast can be between the ends of the sag" {
 }
 
 test "the highest step on the most rows" {
-  rater = Rater.new(Driver.new(32_767, 49), Curve { threshold_mv: 0, saturation_mv: 65_535 }, 0)
+  rater = rater_for(32_767, 49, Curve { threshold_mv: 0, saturation_mv: 65_535 }, 0)
   expect rater.rate(65_535) == Rating { lit: 10_000, ghost: 10_000, contrast: 100 }
 }
 
@@ -107,17 +144,29 @@ test "the best step is the first with the highest rating, of those within the gh
   sag: Sag,
   ghost_limit: Darkness,
 ) {
-  rater = Rater.new(Driver.new(rows, small.lag), small.optics().curve, sag)
+  rater = rater_for(rows, small.lag, small.optics().curve, sag)
 
   // From here on every ghost is black, so nothing has any contrast.
   expect rater.ghost(200) == crystal.black
   expect rater.best_step(ghost_limit) == plain_best_step(rater, ghost_limit, 200)
 }
 
+test "so is the best step where no shape is below another" (
+  small: SmallGlass,
+  sag: Sag,
+  ghost_limit: Darkness,
+) {
+  rater = Rater.new(lonely(each(lonely_orders)), small.optics(), sag)
+
+  // A ghost below a spare gets as little as half a step, so it takes longer to go black.
+  expect rater.shade(rater.faintest.ghost_energy, 250) == crystal.black
+  expect rater.best_step(ghost_limit) == plain_best_step(rater, ghost_limit, 250)
+}
+
 test "the best step with no sag, of every supply" {
   (threshold_mv, saturation_mv) = each((1000, 2000), (0, 1), (0, 65_535), (30_000, 50_000))
   curve = Curve { threshold_mv: u16(threshold_mv), saturation_mv: u16(saturation_mv) }
-  rater = Rater.new(Driver.new(each(1, 2, 7, 500), each(0, 49)), curve, 0)
+  rater = rater_for(each(1, 2, 7, 500), each(0, 49), curve, 0)
   ghost_limit = Darkness(each(0, 1000, 10_000))
   expect rater.best_step(ghost_limit)
     == plain_best_step(rater, ghost_limit, 65_535 / rater.driver.bias)
@@ -126,11 +175,10 @@ test "the best step with no sag, of every supply" {
 test "the highest supply can be the best" {
   // With three rows and this curve, 65,535 mV is the first supply to darken a lit shape at all.
   driver = Driver.new(3, 0)
-  lit_mv = u16(driver.rms_mv(driver.worst_energy(true), 21_845))
+  lit_mv = u16(driver.rms_mv(driver.worst_energy(true, :shape), 21_845))
   curve = Curve { threshold_mv: lit_mv - 1, saturation_mv: lit_mv }
-  expect Rater.new(driver, curve, 0).best_step(0) == 21_845
-  expect Rater.new(driver, Curve { threshold_mv: lit_mv, saturation_mv: lit_mv + 1 }, 0)
-      .best_step(0)
+  expect rater_for(3, 0, curve, 0).best_step(0) == 21_845
+  expect rater_for(3, 0, Curve { threshold_mv: lit_mv, saturation_mv: lit_mv + 1 }, 0).best_step(0)
     == 0
 }
 

@@ -7,8 +7,8 @@ proof fn shades_darken(rater: Rater, low_mv: u16, high_mv: u16) {
   }
 
   if low_mv <= high_mv {
-    shade_darkens(rater, rater.lit_energy, low_mv, high_mv)
-    shade_darkens(rater, rater.ghost_energy, low_mv, high_mv)
+    shade_darkens(rater, rater.faintest.lit_energy, low_mv, high_mv)
+    shade_darkens(rater, rater.ghostliest.ghost_energy, low_mv, high_mv)
   }
 }
 
@@ -22,7 +22,7 @@ proof fn shade_darkens(rater: Rater, energy: Int, low_mv: u16, high_mv: u16) {
 }
 
 spec fn Rater.is_for(self, screen: Glass) -> Bool {
-  identical(@driver, screen.driver) and @curve == screen.curve
+  identical(@wires, screen.wires) and identical(@driver, screen.driver) and @curve == screen.curve
 }
 
 // On a steady supply, no shape settles at a worse shade than the rater's, and one that's at its
@@ -40,7 +40,7 @@ proof fn shade_is_bounded(rater: Rater, screen: Glass, shape: Size) {
       == if screen.lit[shape] { rater.lit(screen.step_mv) } else { rater.ghost(screen.step_mv) }
   }
 
-  energy = if screen.lit[shape] { rater.lit_energy } else { rater.ghost_energy }
+  energy = rater.driver.energy_bound(screen.lit[shape], screen.wires.above(shape))
   (mv, bound_mv) = (screen.rms_mv[shape], rater.driver.rms_mv(energy, screen.step_mv))
   glass.voltage_is_bounded(screen, shape, bound_mv)
   crystal.more_voltage_is_never_lighter(rater.curve, min(mv, bound_mv), max(mv, bound_mv))

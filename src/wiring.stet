@@ -1,4 +1,5 @@
 // Gives each shape a crossing of one row wire and one column wire. Each wire takes one pin.
+import ./driver { Above }
 import ./layout { Layout }
 
 pub type Pins = Int where 2 <= it <= 65_535
@@ -85,6 +86,13 @@ pub fn Wiring.shape_at(self, crossing: Crossing) -> Size? {
   claim if result is some(shape) { shape < @shapes and @crossing(shape) == crossing }
 
   @layout.shape_at(crossing.column * @rows + crossing.row)
+}
+
+pub fn Wiring.above(self, shape: Size) -> Above {
+  require shape < @shapes
+
+  if @crossing(shape).row == 0 { return :edge }
+  if shape > 0 and @layout.places[shape - 1] == @layout.places[shape] - 1 { :shape } else { :spare }
 }
 
 pub proof fn no_crossing_is_shared(wiring: Wiring, first: Size, second: Size) {
