@@ -54,17 +54,17 @@ The report covers only the pictures that some presses reached, on a fresh batter
 `Wiring` and `Scan` are as `play` prints them, and `Rated` rates that wiring and supply, with the design's crystal and lag. A battery sags, so with `--sag P` (0 to 50, default 0) a rating covers every supply from its own down to (100 − P)% of that. Each is rounded down to a multiple of the bias's divisor.
 
 - **lit** is the lightest that a lit shape settles at, on any of those supplies, and **ghost** is the darkest that an unlit one does.
-- **contrast** is the lowest that any shape has on any one of them. With a sag, **lit** and **ghost** come from different supplies, so it can be better than those two suggest.
+- **contrast** is the lowest that any shape has on any one of them. With a sag, **lit** and **ghost** come from different supplies, and with spares they may come from different shapes, so it can be better than those two suggest.
 
-On that wiring and those supplies, `play` never reports worse, whatever the presses. And some shape, pictures and supply give each figure, though the game may never show them.
+On that wiring and those supplies, `play` never reports worse, whatever the presses. And some shape, pictures and supply give each figure, though the game may never show them. Spares are never lit and aren't rated, so a wiring in which no shape is just below another can rate better.
 
-The table has a line for each different wiring that 2 to 65,535 pins would give these shapes, with the pins that it uses, its best supply and the rating of that. Of the multiples of the bias's divisor from 0 to 65,535 mV whose rated ghost is at most `--ghost P` percent (0 to 100, default 10), the best has the highest rated contrast. Ghosts are compared before they're rounded for printing, and contrasts as printed. A tie goes to the lowest supply, so 0 means that no allowed supply beats 1.00:1. The table doesn't depend on `--pins`, `--supply`, or the design's own pins and supply.
+The table has a line for each different wiring that 2 to 65,535 pins would give these shapes and spares, with the pins that it uses, its best supply and the rating of that. Of the multiples of the bias's divisor from 0 to 65,535 mV whose rated ghost is at most `--ghost P` percent (0 to 100, default 10), the best has the highest rated contrast. Ghosts are compared before they're rounded for printing, and contrasts as printed. A tie goes to the lowest supply, so 0 means that no allowed supply beats 1.00:1. The table doesn't depend on `--pins`, `--supply`, or the design's own pins and supply.
 
 `--want R` is a contrast from 1 to 10, with up to two decimals. It adds the `Fewest` line, which names the table's first line with at least that contrast, or says `none`, still with exit 0. To film a line, give `play` its pins and supply:
 
     tmp/handheld play examples/drip.design examples/drip.presses --pins 22 --supply 3498 --film tmp/best.gif
 
-Percentages are whole numbers. `rate` refuses whatever `wire` does, and also a design with no shapes, with exit 1.
+Percentages are whole numbers. `rate` refuses whatever `wire` does, and also a design with no shapes, even if it has spares, with exit 1.
 
 ## A design
 
@@ -107,6 +107,7 @@ Words are separated by spaces, `#` starts a comment, and a name is declared befo
 | `line WIDTH X Y…`, `fill X Y…`, `cut WIDTH X Y…` | A stroke of a round pen, a polygon, or a stroke that erases |
 | `shape NAME ART X Y [flip] [\| CONDITIONS]` | A shape, which is lit while its conditions hold |
 | `digit NAME VALUE X Y HEIGHT [\| CONDITIONS]` | Seven shapes that show a value from 0 to 9 |
+| `spare [N]` | Skips the next N crossings, from 1 to 255, or just one without N |
 | `print red\|green ART X Y [flip]` | Scenery behind the glass, which takes no wires |
 
 The numbers shown are the defaults. Conditions and actions are separated by commas.
@@ -115,6 +116,16 @@ The numbers shown are the defaults. Conditions and actions are separated by comm
 - A **condition** compares two values by `=`, `!=`, `<`, `<=`, `>` or `>=`, tests a bit as in `tap has 3`, or lists choices as in `ones in 0 5`.
 - An **action** is `catch`, which scores a point, `miss`, which costs a life, or `stop`. Or it changes a cell or `pace` by `=`, `+=`, `-=`, `or=`, `and=`, `<<=` or `>>=`, or to a random number below N by `roll N`, as [The dice](#the-dice) describes.
 - An event's moves are tried from the top until a `stop`, and each sees what those above it did.
+
+Shapes take the crossings in the order of the design, down each column in turn. `spare` skips some, so that a digit can start at the top of a column, and it can be given any number of times. A spare has no crystal, is never drawn and has no line in the report. `wire` shows it as `-`, and the driver scans it as unlit. Spares count along with shapes in choosing the rows and columns, even at the end of a design, so two digits that are each followed by `spare` give:
+
+    14 shapes and 2 spares on 4 rows and 4 columns, using 8 pins
+
+        R1      R2      R3      R4
+    C1  tens.a  tens.b  tens.c  tens.d
+    C2  tens.e  tens.f  tens.g  -
+    C3  ones.a  ones.b  ones.c  ones.d
+    C4  ones.e  ones.f  ones.g  -
 
 The presses are a line each, in order, such as `1500 swap` for a press at 1500 ms. The run lasts until a line such as `9000 end`, or else for a second after the last press.
 

@@ -99,6 +99,10 @@ fn Draft.read(edit self, edit line: Words) fails Mistake {
       @add_shape(Shape { name, figure, conditions: @read_when_lit(edit line) })
     }
     "digit" => @read_digit(edit line)
+    "spare" => {
+      count = if line.peek() is none { 1 } else { line.number("a count of spares", 1, 255) }
+      @layout.add_spares(count)
+    }
     "print" => {
       ink = line.read("`red` or `green`", word => Ink.from_name(word))
       @prints.push(Print { ink, figure: @read_figure(edit line) })

@@ -36,6 +36,22 @@ test "a digit is seven shapes, and is blank above 9" {
   expect lit_names(top + "digit d 8 2 2 24 | a = 1") == ""
 }
 
+test "a spare skips crossings, as often as it's given, and isn't a shape" {
+  design =
+    parse(top + "spare\nshape spare dot 0 0\nspare 2\nspare # one\ndigit d a 0 0 20\nspare 255")
+  expect design.shapes.size == 8
+  expect (design.layout.places, design.layout.size) == ([1, 5, 6, 7, 8, 9, 10, 11], 267)
+}
+
+test "a spare takes one whole number at most, and ends an art" {
+  word = each("-1", "x", "1.5", "a", "|", "99999999999999999999")
+  expect complaint(top + "spare {word}")
+    == "line 6: expected a count of spares from 1 to 255, but found `{word}`"
+  expect complaint(top + "spare 1 1") == "line 6: expected the end of the line, but found `1`"
+  expect complaint(top + "spare\nline 5 3 3")
+    == "line 7: a stroke has to follow `art` or another stroke"
+}
+
 test "mistakes name their line" {
   expect complaint("") == "line 1: a design needs `screen` and `pins`"
   expect complaint("screen 1 1\n\nlives 2") == "line 3: a design needs `screen` and `pins`"
@@ -97,6 +113,7 @@ const ranges: List<(Text, Int, Int)> = [
   (top + "shape s dot N 0", -32_767, 32_767),
   (top + "shape s dot 0 N", -32_767, 32_767),
   (top + "digit d a 0 0 N", 12, 255),
+  (top + "spare N", 1, 255),
   (top + "move beat | a has N | stop", 0, 7),
   (top + "move beat | a in 1 N | stop", 0, 255),
   (top + "move beat || a = N", 0, 255),

@@ -23,6 +23,7 @@ const whole_design = """
   fill 0 0 3 0 0 3
   cut 1 1 1
   shape s mark 9 2 flip | a > 1
+  spare
   digit d ones 1 1 12 | lives > 0
   print red mark 15 3
   """
