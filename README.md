@@ -155,7 +155,8 @@ One game may see fewer still. If every spin takes three rolls, its spins start f
 
 **The wiring**
 - No two shapes get the same crossing, and the rows and columns fit the pins.
-- A number of shapes is refused exactly when no split of the pins has enough crossings. Otherwise it gets the fewest rows that will do.
+- A crossing that's left spare is never given to a shape, whatever follows it. Reading the `spare` lines and printing the chart are only tested.
+- A number of shapes and spares is refused exactly when no split of the pins has enough crossings. Otherwise it gets the fewest rows that will do.
 
 **The game**
 - A ghost can't cost a life. Each tick of a run gets all of its own presses, in order, and leaves the same state, catches and misses as it would with no screen at all. Those are what the log and the `Game` and `State` lines are made from. Reading the presses from their file, choosing the ticks to log and wording the lines are only tested.
@@ -164,7 +165,7 @@ One game may see fewer still. If every spin takes three rolls, its spins start f
 
 **The glass**
 - The driver's sums are those of a waveform, made of its own row and column levels, whose two sweeps leave no net voltage on any crystal. That the levels are the textbook ones is only tested.
-- On every tick, the lit shapes are just those whose conditions hold in the state that the tick leaves. Each crystal has the RMS voltage of its own crossing in a scan of that picture, rounded down to a millivolt, so skipping an unchanged column never leaves a stale one.
+- On every tick, the lit shapes are just those whose conditions hold in the state that the tick leaves. Each crystal has the RMS voltage of its own crossing in a scan of that picture with every spare unlit, rounded down to a millivolt, so skipping an unchanged column never leaves a stale one.
 - Every lit shape gets more squared voltage than any unlit one, counted in the driver's steps, each of which is the supply over the bias's divisor.
 - Across the whole glass, a lit shape never gets fewer millivolts than an unlit one, nor heads for a lighter shade. It gets more millivolts whenever `step in mV × (50 - lag) >= 50 × the bias's divisor`. Below that the two can tie, as they do with `supply 0`. That the default glass meets this is tested, on every number of rows.
 - On every tick, each crystal gets at least 0.01% nearer to the shade that its voltage calls for unless it's there, and never passes it. More voltage never calls for a lighter shade. How fast it moves, and the exact curve, are only tested.
@@ -175,7 +176,7 @@ One game may see fewer still. If every spin takes three rolls, its spins start f
 
 **Ratings**
 - In any picture, on any supply that a rating covers, no lit shape settles lighter than its **lit**, and no unlit one darker than its **ghost**. In any two pictures on one such supply, no shape has less than its **contrast**.
-- Each figure is just what a shape gets on some covered supply, when the shape above it is its opposite or the glass has one row. That every wiring has such a shape is only tested.
+- Each figure is just what a shape gets on some covered supply, when the shape above it is its opposite or it has none just above it. The wiring has such a shape, wherever its spares are.
 - A wiring's best supply is at most 65,535 mV and keeps to the ghost limit. No other supply that does so rates a higher contrast, and no lower one ties with it.
 - Those are about the functions that rate a supply and choose one. Passing them the design and the options, listing the wirings, choosing `Fewest` and wording the lines are only tested, and so is measuring a run for `play`'s report.
 
@@ -188,7 +189,7 @@ Those are about calls that return, and the ones about a run are for the callback
 - The dice. How a roll is worked out is tried on every seed, and the three promises are counted over every seed for every N that they cover.
 - That a design's settings reach the glass, that a trimmed supply is the nearest to the exact one, and that each shape's darkness on each tick matches a plain simulation that skips no work.
 - The report's readings, against a plain version that keeps every tick.
-- Ratings, against every picture on small glasses, and the best supply, against rating each supply in full.
+- Ratings, against every picture on small glasses with and without spares, and the best supply, against rating each supply in full.
 - The drawing, against a plain version that tries every sample, and how prints overlap.
 - What the commands print and refuse, and the GIF, which a separate reader decodes.
 - The built program, on a run of 49 days, on 250,000 shapes, which it rates within ten seconds, on detailed art, and with its output cut off during a film.

@@ -79,6 +79,9 @@ pub proof fn lit_gets_more_millivolts(
 // shape below a spare loses nothing, since the column is already at its level.
 pub spec fn Driver.energy_bound(self, is_lit: Bool, above: Above) -> Int {
   opaque
+
+  claim result <= 1 << 30 and if above is :edge or @rows > 1 { result >= 0 }
+
   lost = match above {
     :edge => @lag
     :spare => if is_lit { 2 * @lag } else { 0 }

@@ -98,10 +98,29 @@ pub fn Glass.show(edit self, is_lit: fn(Size) -> Bool) {
   var column_lit = List.filled(@wires.rows, false), energies = List.filled(@wires.rows, 0)
   var end: Size = 0
   for column in 0..@wires.columns {
+    invariant end <= @wires.shapes and every shape, place in @wires.layout.places {
+      (shape < end) == (place < column * @wires.rows)
+    }
+
+    invariant every shape in 0..end { @lit[shape] == is_lit(shape) }
+
     (first, top) = (end, column * @wires.rows)
     var has_changed = false
     column_lit.fill(false)
     while end < @wires.shapes and @wires.layout.places[end] < top + @wires.rows {
+      invariant first <= end <= @wires.shapes and every shape in first..end {
+        row = @wires.layout.places[shape] - top
+        0 <= row < @wires.rows and column_lit[row] == is_lit(shape)
+      }
+
+      invariant every row in 0..@wires.rows {
+        if column_lit[row] { @wires.layout.places.has(top + row) }
+      }
+
+      invariant if not has_changed {
+        every shape in first..end { @lit[shape] == is_lit(shape) }
+      }
+
       row = @wires.layout.places[end] - top
       column_lit[row] = is_lit(end)
       has_changed = has_changed or column_lit[row] != @lit[end]
@@ -121,16 +140,44 @@ fn Glass.scan_column(
   column_lit: [Bool],
   edit energies: [Int],
 ) {
-  require 0 <= column < @wires.columns
-  claim @darkness == old @darkness
+  require 0 <= column < @wires.columns, first <= end <= @wires.shapes
+  spec top = column * old @wires.rows
+  proved require every shape, place in @wires.layout.places {
+    (first <= shape < end) == (top <= place < top + @wires.rows)
+  }
+
+  proved require column_lit.size == @wires.rows and every row, is_lit in column_lit {
+    if is_lit { @wires.layout.places.has(top + row) }
+  }
+
+  claim @darkness == old @darkness and identical(@wires, old @wires)
+  claim every shape, place in @wires.layout.places {
+    @lit[shape] == if first <= shape < end { column_lit[place - top] } else { old @lit[shape] }
+  }
 
   @is_at_rest = false
   @driver.scan(column_lit, edit energies)
   for shape in first..end {
+    invariant every other, place in @wires.layout.places {
+      if first <= other < shape {
+        @lit[other] == column_lit[place - top]
+          and @driver.is_rms(@rms_mv[other], energies[place - top], @step_mv)
+      } else {
+        @lit[other] == old @lit[other] and @rms_mv[other] == old @rms_mv[other]
+      }
+    }
+
     row = @wires.layout.places[shape] - column * @wires.rows
     @lit[shape] = column_lit[row]
     @rms_mv[shape] = @driver.rms_mv(energies[row], @step_mv)
     @targets[shape] = @curve.darkness(@rms_mv[shape])
+  }
+
+  prove column_picture(column, @wires, @lit) == column_lit
+  prove every other in 0..@wires.columns {
+    if other != column {
+      column_picture(other, @wires, @lit) == column_picture(other, @wires, old @lit)
+    }
   }
 }
 

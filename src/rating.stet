@@ -15,10 +15,20 @@ pub type Sag = Int where 0 <= it <= 50
 // The lightest lit shade, the darkest ghost, and the lowest contrast in hundredths.
 pub data Rating { lit: Darkness, ghost: Darkness, contrast: Int }
 
+// The most rows give less than 2^24.
+type Energy = Int where 0 <= it <= 1 << 30
+
 // The energies of a shape with this above it, in its worst pictures.
-data Extremes { above: Above, lit_energy: Int, ghost_energy: Int }
+data Extremes { above: Above, lit_energy: Energy, ghost_energy: Energy }
+
+spec fn Extremes.is_for(self, driver: Driver) -> Bool {
+  @lit_energy == driver.energy_bound(true, @above)
+    and @ghost_energy == driver.energy_bound(false, @above)
+}
 
 fn extremes(driver: Driver, above: Above) -> Extremes {
+  claim result.above == above and result.is_for(driver)
+
   Extremes {
     above,
     lit_energy: driver.worst_energy(true, above),
@@ -36,9 +46,27 @@ pub type Rater {
   faintest: Extremes,
   ghostliest: Extremes,
 }
+  claim @driver.rows == @wires.rows and @faintest.is_for(@driver) and @ghostliest.is_for(@driver)
+  claim are_worst(@wires, @faintest.above, @ghostliest.above)
+
+// The wiring has a shape of each of the two kinds. Any other kind that it has is outdone by both.
+spec fn are_worst(wires: Wiring, faintest: Above, ghostliest: Above) -> Bool {
+  opaque
+  (any shape in 0..wires.shapes { wires.above(shape) == faintest })
+    and (any shape in 0..wires.shapes { wires.above(shape) == ghostliest })
+    and if faintest is :shape or ghostliest is :shape {
+      faintest == ghostliest
+    } else {
+      (faintest == ghostliest or faintest is :spare) and every shape in 0..wires.shapes {
+        wires.above(shape) == faintest or wires.above(shape) == ghostliest
+      }
+    }
+}
 
 pub fn Rater.new(wires: Wiring, optics: Optics, sag: Sag) -> Rater {
   require wires.shapes > 0
+  claim identical(result.wires, wires) and result.curve == optics.curve and result.sag == sag
+  claim identical(result.driver, Driver.new(wires.rows, optics.lag))
 
   scanner = Driver.new(wires.rows, optics.lag)
   (faintest, ghostliest) = worst_placed(wires)
@@ -55,8 +83,15 @@ pub fn Rater.new(wires: Wiring, optics: Optics, sag: Sag) -> Rater {
 // Returns what's above the faintest shape, and above the ghostliest. A shape below another is both.
 // Failing that, one below a spare is fainter than one in the top row, but has less of a ghost.
 fn worst_placed(wires: Wiring) -> (Above, Above) {
+  require wires.shapes > 0
+  claim are_worst(wires, result.0, result.1)
+
   var has_edge = false, has_spare = false
   for shape in 0..wires.shapes {
+    invariant every done in 0..shape { wires.above(done) is not :shape }
+    invariant has_edge == any done in 0..shape { wires.above(done) is :edge }
+    invariant has_spare == any done in 0..shape { wires.above(done) is :spare }
+
     match wires.above(shape) {
       :edge => has_edge = true
       :spare => has_spare = true
@@ -74,7 +109,7 @@ spec fn Rater.covers(self, step_mv: Int, covered_mv: Int) -> Bool {
 
 fn Rater.sagged(self, step_mv: u16) -> u16 { u16(Int(step_mv) * (100 - @sag) / 100) }
 
-fn Rater.shade(self, energy: Int, step_mv: u16) -> Darkness {
+fn Rater.shade(self, energy: Energy, step_mv: u16) -> Darkness {
   @curve.darkness(@driver.rms_mv(energy, step_mv))
 }
 

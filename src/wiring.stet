@@ -104,3 +104,12 @@ pub proof fn every_shape_is_at_its_crossing(wiring: Wiring, shape: Size) {
   require shape < wiring.shapes
   claim wiring.shape_at(wiring.crossing(shape)) == shape
 }
+
+// The layout's own claim is that a spare's place is never among its shapes' places.
+pub proof fn no_shape_is_on_a_spare(wiring: Wiring, spare: Size, shape: Size) {
+  require spare < wiring.layout.size, not wiring.layout.places.has(spare), shape < wiring.shapes
+
+  spec crossing = Crossing { row: spare % wiring.rows, column: spare / wiring.rows }
+  claim crossing.column < wiring.columns
+  claim wiring.crossing(shape) != crossing and wiring.shape_at(crossing) is none
+}
