@@ -113,6 +113,7 @@ pub fn Glass.show(edit self, is_lit: fn(Size) -> Bool) {
         0 <= row < @wires.rows and column_lit[row] == is_lit(shape)
       }
 
+      // A spare's row stays unlit.
       invariant every row in 0..@wires.rows {
         if column_lit[row] { @wires.layout.places.has(top + row) }
       }

@@ -72,7 +72,6 @@ proof fn more_energy_darkens(rater: Rater, low: Int, high: Int, step_mv: u16) {
   claim rater.shade(low, step_mv) <= rater.shade(high, step_mv)
 
   (low_mv, high_mv) = (rater.driver.rms_mv(low, step_mv), rater.driver.rms_mv(high, step_mv))
-  driver.rms_rises(rater.driver, low_mv, low, step_mv, high_mv, high, step_mv)
   crystal.more_voltage_is_never_lighter(rater.curve, low_mv, high_mv)
 }
 
