@@ -192,4 +192,4 @@ Those are about calls that return, and the ones about a run are for the callback
 - Ratings, against every picture on small glasses with and without spares, and the best supply, against rating each supply in full.
 - The drawing, against a plain version that tries every sample, and how prints overlap.
 - What the commands print and refuse, and the GIF, which a separate reader decodes.
-- The built program, on a run of 49 days, on 250,000 shapes, which it rates within ten seconds, on detailed art, and with its output cut off during a film.
+- The built program, on a run of 49 days, on 250,000 shapes, which it rates within ten seconds, on a billion spares, on detailed art, and with its output cut off during a film.

@@ -32,6 +32,22 @@ for arguments in 'crowded' 'wide --sag 2' 'wide --sag 50 --supply 65535'; do
   tail -n 1 out | grep -q '^62504     4    62500 '
 done
 
+# With a spare after each, no shape is below another, so a rating has to look at them all.
+awk '/^pins/ { $2 = 1415 } { print } /^shape/ { print "spare" }' crowded > spaced
+timeout 10 "$PROGRAM" rate spaced --ghost 100 --sag 2 > out
+grep -q '250,000 shapes and 250,000 spares on 684 rows and 731 columns' out
+"$PROGRAM" play spaced brief > out
+grep -q '^s249999  *R679  *C731 ' out
+
+# One shape and a billion spares fill every crossing of the most pins.
+awk 'BEGIN {
+  print "screen 9 9\npins 65535\nart dot\nline 3 0 0"
+  for (left = 32767 * 32768 - 1; left > 0; left -= 255) print "spare", (left < 255 ? left : 255)
+  print "shape last dot 4 4"
+}' > sparse
+"$PROGRAM" play sparse brief > out
+grep -q '^last  *R32767  *C32768 ' out
+
 echo 'shape extra dot 0 0' >> crowded
 code=0
 "$PROGRAM" wire crowded 2> err || code=$?
