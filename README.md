@@ -155,32 +155,46 @@ One game may see fewer still. If every spin takes three rolls, its spins start f
 
 **The wiring**
 - No two shapes get the same crossing, and the rows and columns fit the pins.
-- A crossing that's left spare is never given to a shape, whatever follows it. Reading the `spare` lines and printing the chart are only tested.
-- A number of shapes and spares is refused exactly when no split of the pins has enough crossings. Otherwise it gets the fewest rows that will do.
+- A crossing that's left spare is never given to a shape, whatever follows it.
+- A design is refused as too big exactly when no split of its pins has enough crossings for its shapes and spares. Otherwise it gets the fewest rows that will do.
 
 **The game**
-- A ghost can't cost a life. Each tick of a run gets all of its own presses, in order, and leaves the same state, catches and misses as it would with no screen at all. Those are what the log and the `Game` and `State` lines are made from. Reading the presses from their file, choosing the ticks to log and wording the lines are only tested.
+- A ghost can't cost a life. Every tick leaves the same state, catches and misses as it would with no screen at all, and those are what the log and the `Game` and `State` lines are made from.
+- Each tick gets all of its own presses, in order.
 - The state is sixteen bytes and nothing else.
-- A tick takes one life for each miss that it reports, and never gives one. It has no miss unless the beat or a button that was pressed has a move with `miss`, and a move is only made when its conditions hold. With no lives left, the state never changes. When a beat falls, that every move which is due does get made, and what each condition and action means, are only tested.
+- Each miss costs one life, and nothing else takes or gives one. With no lives left, the state never changes.
+- A tick has no miss unless the table has a `miss` for the beat, or for a button pressed in that tick.
+- A move is only made when its conditions hold. That every move which is due does get made, and when a beat falls, are only tested.
 
 **The glass**
-- The driver's sums are those of a waveform, made of its own row and column levels, whose two sweeps leave no net voltage on any crystal. That the levels are the textbook ones is only tested.
-- On every tick, the lit shapes are just those whose conditions hold in the state that the tick leaves. Each crystal has the RMS voltage of its own crossing in a scan of that picture with every spare unlit, rounded down to a millivolt, so skipping an unchanged column never leaves a stale one.
-- Every lit shape gets more squared voltage than any unlit one, counted in the driver's steps, each of which is the supply over the bias's divisor.
-- Across the whole glass, a lit shape never gets fewer millivolts than an unlit one, nor heads for a lighter shade. It gets more millivolts whenever `step in mV × (50 - lag) >= 50 × the bias's divisor`. Below that the two can tie, as they do with `supply 0`. That the default glass meets this is tested, on every number of rows.
-- On every tick, each crystal gets at least 0.01% nearer to the shade that its voltage calls for unless it's there, and never passes it. More voltage never calls for a lighter shade. How fast it moves, and the exact curve, are only tested.
+- On every tick, the lit shapes are just those whose conditions hold after that tick's moves.
+- Each crystal has the RMS voltage that its own crossing gets in a scan of that picture, rounded down to a millivolt. Spares are scanned as unlit.
+- The scan leaves no net voltage on any crystal. That its row and column levels are the textbook ones is only tested.
+- A lit shape never gets fewer millivolts than any unlit one, nor heads for a lighter shade.
+- The scan drives every lit shape harder than any unlit one, but a weak supply can make them tie in whole millivolts. They never tie if `supply × (50 - lag) >= 50 × divisor²`, with the supply and the bias's divisor that `Scan` prints. That the default glass meets this is tested, on every number of rows.
+- On every tick, each crystal gets at least 0.01% nearer to the shade that its voltage calls for, until it's there, and never passes it. How fast it moves is only tested.
+- More voltage never calls for a lighter shade.
 
 **The report**
-- The shape that's chosen for `Worst` is the first with the lowest contrast. Measuring the contrasts and printing the name are only tested.
-- A trail is only counted on while its shape is off and still too dark. That all of it is counted, and that the longest is kept, are only tested.
+- Of the shapes that have a contrast, `Worst` is the first with the lowest.
+- A trail only grows while its shape is off and still too dark.
+- Measuring a run for the report is otherwise only tested, including each shape's contrast and its longest trail.
 
 **Ratings**
-- In any picture, on any supply that a rating covers, no lit shape settles lighter than its **lit**, and no unlit one darker than its **ghost**. In any two pictures on one such supply, no shape has less than its **contrast**.
-- Each figure is just what a shape gets on some covered supply, when the shape above it is its opposite or it has none just above it. The wiring has such a shape, wherever its spares are.
-- A wiring's best supply is at most 65,535 mV and keeps to the ghost limit. No other supply that does so rates a higher contrast, and no lower one ties with it.
-- Those are about the functions that rate a supply and choose one. Passing them the design and the options, listing the wirings, choosing `Fewest` and wording the lines are only tested, and so is measuring a run for `play`'s report.
 
-Those are about calls that return, and the ones about a run are for the callbacks that this program passes. Overflow, indexes and the sizes of lists are checked at run time where the compiler can't rule a fault out.
+These are about the shades that crystals settle at. A slow crystal may never reach them in a game, which only the report's **reached** and **trail** show.
+
+- In any picture, on any supply that a rating covers, no lit shape settles lighter than its **lit**, and no unlit one darker than its **ghost**. In any two pictures on one such supply, no shape has less than its **contrast**.
+- A rating is no gloomier than the truth. Wherever the spares are, some shape gets each figure in its worst pictures, on some covered supply.
+- A wiring's best supply is at most 65,535 mV and keeps to the ghost limit. No other supply that does so rates a higher contrast, and no lower one ties with it. That the table lists every wiring, and that `Fewest` picks the right line, are only tested.
+
+**What all of these rely on, which is only tested**
+- Reading the design, the presses and the options, and handing them to the proved code.
+- What each condition and action means, the crystal's exact curve, and the formula for contrast. The proofs use the program's own versions of these.
+- Converting a supply between millivolts and the driver's steps, each of which is the supply over the bias's divisor. The proofs count supplies in steps, so they don't cover the millivolts printed for a supply.
+- Printing the chart, the log, the report and the ratings, and drawing the frames.
+
+It isn't proved that the program always finishes. Where the compiler can't rule out an overflow or a bad index, that's checked as the program runs, and would stop it.
 
 ## What's only tested
 
