@@ -138,3 +138,30 @@ test "every tick matches a plain version that skips no work" (
     expect now.glass.darkness.map(darkness => Int(darkness)) == expected
   })
 }
+
+data Frame { state: State, tally: Tally, lit: Set<Text> }
+
+// Plays Drip, or a variant of it, and returns each tick with the names of its lit shapes.
+fn drip_frames(design_text: Str, presses_text: Str) -> List<Frame> {
+  plan = design.parse(design_text)
+  var device = Handheld.new(plan, wiring.assign(plan.layout, plan.pins)), frames = List<Frame>()
+  _ = device.play(plan, presses.parse(presses_text, plan.buttons), (_, tick, now) => {
+    var lit = Set<Text>()
+    for at, shape in plan.shapes {
+      if now.glass.lit[at] { lit.add(shape.name) }
+    }
+
+    frames.push(Frame { state: now.state, tally: tick.tally, lit })
+  })
+
+  frames
+}
+
+test "Drip splashes for a bucket that's just in time, and not for one that's late" {
+  (press_ms, is_caught) = each((2860, true), (2900, false))
+  frames = drip_frames(drip_text.utf8_lossy(), "{press_ms} left\n3600 end")
+  expect frames[2860 / tick_ms].tally
+    == if is_caught { Tally { catches: 1 } } else { Tally { misses: 1 } }
+  expect frames.any(frame => frame.lit.has("plink1")) == is_caught
+  expect frames.any(frame => frame.lit.has("puddle1")) == not is_caught
+}
