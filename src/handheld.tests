@@ -1,3 +1,4 @@
+import random
 import ./driver { Lag }
 import ./glass { Optics }
 import ./presses { tick_ms }
@@ -164,4 +165,34 @@ test "Drip splashes for a bucket that's just in time, and not for one that's lat
     == if is_caught { Tally { catches: 1 } } else { Tally { misses: 1 } }
   expect frames.any(frame => frame.lit.has("plink1")) == is_caught
   expect frames.any(frame => frame.lit.has("puddle1")) == not is_caught
+}
+
+// This goes by what the player sees and scores, and reads none of Drip's cells.
+test "Drip shows a splash only where a drop was caught, and a puddle where one was missed" (
+  dice: state.Seed,
+  player: u64,
+) {
+  var rng = random.new(player), text = ""
+  for tick in 0..800 {
+    while rng.below(8) == 0 {
+      text.add("{tick * tick_ms} {["left", "right"][rng.below(2)]}\n")
+    }
+  }
+
+  frames = drip_frames(drip_text.utf8_lossy().replace("seed 2027", "seed {dice}"), text)
+  var caught_at: Int? = none, missed_at: Int? = none
+  for tick in 1..frames.size {
+    (before, now) = (frames[tick - 1], frames[tick])
+    is_beat = not before.state.is_over() and now.state == now.state.without_timer()
+    if is_beat {
+      landed_at = [1, 2, 3, 4].first_where(tap => before.lit.has("drop{tap}e"))
+      caught_at = if now.tally.catches > 0 { landed_at } else { none }
+      missed_at = if now.tally.misses > 0 { landed_at } else { none }
+    }
+
+    for tap in 1..=4 {
+      expect now.lit.has("plink{tap}") == (caught_at == tap and now.lit.has("plumber{tap}"))
+      expect now.lit.has("puddle{tap}") == (missed_at == tap)
+    }
+  }
 }
