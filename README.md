@@ -200,6 +200,7 @@ It isn't proved that the program always finishes. Where the compiler can't rule 
 
 - Reading designs and presses, including damaged ones, each default, and both ends of the ranges of a design's numbers.
 - The table of moves, against a plain version on generated tables.
+- That Drip lights a splash only where a drop was caught, and a puddle only where one was missed, on generated seeds and presses.
 - The dice. How a roll is worked out is tried on every seed, and the three promises are counted over every seed for every N that they cover.
 - That a design's settings reach the glass, that a trimmed supply is the nearest to the exact one, and that each shape's darkness on each tick matches a plain simulation that skips no work.
 - The report's readings, against a plain version that keeps every tick.

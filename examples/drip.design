@@ -102,13 +102,14 @@ print red tap 325 46
 print green floor 0 226
 print green cactus 200 226
 
+# The bucket can still move under a tap whose drop it missed, so a plink also needs `spilled = 0`.
 shape drop1a drop 75 73 | tap1 has 0
 shape drop1b drop 75 93 | tap1 has 1
 shape drop1c drop 75 113 | tap1 has 2
 shape drop1d drop 75 133 | tap1 has 3
 shape drop1e drop 75 153 | tap1 has 4
 shape plumber1 plumber 75 225 | hand = 1
-shape plink1 plink 75 225 | landed = 1, hand = 1
+shape plink1 plink 75 225 | landed = 1, hand = 1, spilled = 0
 shape puddle1 puddle 75 225 | spilled = 1
 
 shape drop2a drop 160 73 | tap2 has 0
@@ -117,7 +118,7 @@ shape drop2c drop 160 113 | tap2 has 2
 shape drop2d drop 160 133 | tap2 has 3
 shape drop2e drop 160 153 | tap2 has 4
 shape plumber2 plumber 160 225 | hand = 2
-shape plink2 plink 160 225 | landed = 2, hand = 2
+shape plink2 plink 160 225 | landed = 2, hand = 2, spilled = 0
 shape puddle2 puddle 160 225 | spilled = 2
 
 shape drop3a drop 240 73 | tap3 has 0
@@ -126,7 +127,7 @@ shape drop3c drop 240 113 | tap3 has 2
 shape drop3d drop 240 133 | tap3 has 3
 shape drop3e drop 240 153 | tap3 has 4
 shape plumber3 plumber 240 225 flip | hand = 3
-shape plink3 plink 240 225 flip | landed = 3, hand = 3
+shape plink3 plink 240 225 flip | landed = 3, hand = 3, spilled = 0
 shape puddle3 puddle 240 225 flip | spilled = 3
 
 shape drop4a drop 325 73 | tap4 has 0
@@ -135,7 +136,7 @@ shape drop4c drop 325 113 | tap4 has 2
 shape drop4d drop 325 133 | tap4 has 3
 shape drop4e drop 325 153 | tap4 has 4
 shape plumber4 plumber 325 225 flip | hand = 4
-shape plink4 plink 325 225 flip | landed = 4, hand = 4
+shape plink4 plink 325 225 flip | landed = 4, hand = 4, spilled = 0
 shape puddle4 puddle 325 225 flip | spilled = 4
 
 shape miss1 cross 20 18 | lives < 3
