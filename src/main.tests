@@ -752,3 +752,39 @@ test "too many spares on a line, and a stroke after one, are refused" with scena
       == refusal(1, "design line 6: a stroke has to follow `art` or another stroke")
   })
 }
+
+test "Ghost names the darkest ghost, even of a shape that's never lit" with scenarios {
+  with_tool(() => {
+    plan = """
+      screen 40 20
+      pins 4
+      lag 30
+      cell a
+      move beat | | a += 1
+      art dot
+        line 9 0 0
+      shape ball dot 5 10 | a has 0
+      shape alarm dot 15 10 | lives = 0
+      shape hand dot 25 10 | a has 1
+      shape logo dot 35 10
+      """
+    write_file("game", plan)
+    write_file("presses", "3000 end")
+    expected = """
+      Game    0 catches and 0 misses in 3000 ms: score 0, 3 lives left
+      State   03 00 00 01 00 01 19 06 00 00 00 00 00 00 00 00
+      Wiring  4 shapes on 2 rows and 2 columns, using 4 pins
+      Scan    1/2 duty and 1/2 bias, from 2622 mV
+      Worst   ball, with a contrast of 7.20:1
+      Ghost   alarm, at 18.7%
+
+      shape  row  column  lit mV    lit  ghost mV  ghost  contrast  reached  trail ms
+      ball   R1   C1        1877  95.8%      1056   0.9%    7.20:1    95.8%       240
+      alarm  R2   C1           -      -      1277  18.7%         -    18.7%        60
+      hand   R1   C2        1877  95.8%      1056   0.9%    7.20:1    95.8%       240
+      logo   R2   C2        1734  82.5%         -      -         -   100.0%         0
+
+      """
+    expect run_command("play game presses") == CommandResult { stdout: expected }
+  })
+}
