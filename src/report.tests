@@ -44,3 +44,42 @@ test "the score is the state's, which rolls over while the catches go on" {
   expect game_summary(5, Tally { catches: 10_000 }, State.new(1, 1, 1)).lines()[0]
     == "Game    10,000 catches and 0 misses in 100 ms: score 0, 1 life left"
 }
+
+// Neighbors among these voltages give shades that differ, but often print the same.
+const drawn_mv = [0, 1010, 1011, 1030, 1031, 1500, 1969, 1970, 1990, 2000]
+
+type DrawnVoltage = Size where it < drawn_mv.size
+data DrawnShape { lit: DrawnVoltage?, unlit: DrawnVoltage? }
+type DrawnShapes = List<DrawnShape> where it.size <= 20
+
+fn DrawnShape.reading(self) -> Reading {
+  Reading {
+    weakest_lit_mv: @lit.map(at => drawn_mv[at]),
+    strongest_unlit_mv: @unlit.map(at => drawn_mv[at]),
+  }
+}
+
+// Reads a figure such as 18.7% as 187.
+fn figure(cell: Str) -> Int {
+  cell.trim_suffix("%").replace(".", "").to_int() else panic("a percentage")
+}
+
+// Works out the lines after `Worst` as a reader would, from the shapes' printed lines alone.
+fn plain_summary(shape_lines: [Text]) -> List<Text> {
+  var ghost_line = "", darkest = -1
+  for line in shape_lines {
+    [name, _, _, _, _, _, ghost, ..] = line.words().list() else panic("10 cells")
+    if ghost != "-" and figure(ghost) > darkest {
+      darkest = figure(ghost)
+      ghost_line = "Ghost   {name}, at {ghost}"
+    }
+  }
+
+  [ghost_line].filter(line => line != "")
+}
+
+test "the summary has the worst of what the shapes' lines show" (shapes: DrawnShapes) {
+  lines = report_lines(shapes.map(shape => shape.reading()))
+  blank = lines.find("") else panic("a blank line ends the summary")
+  expect lines[3..blank] == plain_summary(lines[blank + 2..])
+}
