@@ -16,8 +16,9 @@ None.
 10. A rating is no gloomier than the truth: some shape, pictures and covered supply give each of its figures.
 11. No allowed supply rates better than the one in the table.
 12. No shape is ever wired to a spare crossing.
-13. A design without spares gives the same answers as it did before there were any.
+13. That there can be spares changes no answer for a design without any.
 14. Whatever the presses, Drip lights a splash only for a drop that was caught.
+15. No shape's line shows a darker ghost than `Ghost` does.
 
 ## Other rules that a user would notice
 - The sixteen bytes are the game's: lives, score, dice, beat timer, pace and the designer's cells. How dark each crystal is belongs to the glass, which the game can't read.

@@ -20,6 +20,7 @@ It exits with 1 if the design or the presses are refused, 2 for a wrong option o
     Wiring  56 shapes on 4 rows and 14 columns, using 18 pins
     Scan    1/4 duty and 1/3 bias, from 3294 mV
     Worst   drop1b, with a contrast of 5.37:1
+    Ghost   drop1b, at 9.4%
 
     shape       row  column  lit mV    lit  ghost mV  ghost  contrast  reached  trail ms
     drop1a      R1   C1        1861  94.7%      1138   5.1%    6.46:1    94.7%       240
@@ -28,6 +29,11 @@ It exits with 1 if the design or the presses are refused, 2 for a wrong option o
 - **lit** is the weakest RMS voltage that the shape had while it was on, and the darkness that it would settle at. **ghost** is the same for the strongest while it was off.
 - **contrast** compares the light that those two return. The best is 10:1.
 - **reached** is the darkest that it really got, and **trail** the longest that it was off but over 10 points darker than the shade that it was fading to. That shade depends on the shape above it in its column, so it may be lighter than **ghost**, and a shape that was never lit can have a trail.
+
+The summary picks from those lines by their figures as printed, and the first shape wins a tie.
+
+- `Worst` names the shape with the lowest **contrast**.
+- `Ghost` names the one with the darkest **ghost**, even if that's 0.0% or the shape was never lit. It's left out if no shape was ever unlit.
 
 An unlit shape shows because it shares wires with lit ones, and more so with more rows. Column wires are also slow, so a lit shape leaks into the next row of its column.
 
@@ -177,6 +183,7 @@ One game may see fewer still. If every spin takes three rolls, its spins start f
 
 **The report**
 - Of the shapes that have a contrast, `Worst` is the first with the lowest.
+- No shape has a darker ghost than `Ghost` gives, to the printed tenth of a point. It names the first with that ghost, and is left out just when no shape has one.
 - A trail only grows while its shape is off and still too dark.
 - Measuring a run for the report is otherwise only tested, including each shape's contrast and its longest trail.
 
@@ -204,6 +211,7 @@ It isn't proved that the program always finishes. Where the compiler can't rule 
 - The dice. How a roll is worked out is tried on every seed, and the three promises are counted over every seed for every N that they cover.
 - That a design's settings reach the glass, that a trimmed supply is the nearest to the exact one, and that each shape's darkness on each tick matches a plain simulation that skips no work.
 - The report's readings, against a plain version that keeps every tick.
+- The summary's lines after `Worst`, against the shapes' printed lines, on generated readings.
 - Ratings, against every picture on small glasses with and without spares, and the best supply, against rating each supply in full.
 - The drawing, against a plain version that tries every sample, and how prints overlap.
 - What the commands print and refuse, and the GIF, which a separate reader decodes.

@@ -103,6 +103,7 @@ test "play reports each shape's contrast" with scenarios {
       Wiring  5 shapes on 2 rows and 3 columns, using 5 pins
       Scan    1/2 duty and 1/2 bias, from 2000 mV
       Worst   ball0, with a contrast of 9.00:1
+      Ghost   ball0, at 11.0%
 
       shape  row  column  lit mV     lit  ghost mV  ghost  contrast  reached  trail ms
       ball0  R1   C1        1581  100.0%       707  11.0%    9.00:1    93.7%        60
@@ -164,6 +165,12 @@ fn crowd(shapes: Int, pins: Int) -> Text {
   "screen 1 1\npins {pins}\nart nothing\n" + lines.join("")
 }
 
+// Returns the words of each shape's line in a report, however long its summary is.
+fn shape_cells(report: Str) -> List<List<Text>> {
+  listing = report.cut_text("\n\n").1 else panic("a blank line ends the summary")
+  listing.lines()[1..].map(line => line.words().map(word => "{word}"))
+}
+
 test "the chart and the report give each shape the same crossing, and no other shape has it"
     with scenarios {
   with_tool(() => {
@@ -175,9 +182,8 @@ test "the chart and the report give each shape the same crossing, and no other s
     expect chart.all(line => line.size == 1 + rows) and rows + chart.size <= pins
     expect chart.flat_map(line => line[1..].filter(name => name != "-"))
       == List.filled_by(shapes, at => "s{at}")
-    listed = run_command("play crowd presses").stdout
-      .lines()[7..]
-      .map(line => line.words().list()[..3].join(" "))
+    listed =
+      shape_cells(run_command("play crowd presses").stdout).map(cells => cells[..3].join(" "))
     expect listed == List.filled_by(shapes, at => "s{at} R{at % rows + 1} C{at / rows + 1}")
   })
 }
@@ -326,6 +332,7 @@ test "a supply too weak to tell lit from unlit is played, and its contrast shown
     expect report_of("supply 2\n{dot}shape blink dot 10 10 | a has 0", "2000 end")[3..] == [
       "Scan    1/1 duty and 1/2 bias, from 2 mV",
       "Worst   blink, with a contrast of 1.00:1",
+      "Ghost   blink, at 0.0%",
       "",
       "shape  row  column  lit mV   lit  ghost mV  ghost  contrast  reached  trail ms",
       "blink  R1   C1           1  0.0%         0   0.0%    1.00:1     0.0%         0",
@@ -336,7 +343,10 @@ test "a supply too weak to tell lit from unlit is played, and its contrast shown
 test "with a rise and fall of 20, a crystal goes half of its way in each tick" with scenarios {
   with_tool(() => {
     rules = "rise 20\nfall 20\npace 5\n{dot}shape blink dot 10 10 | a = 1"
-    expect report_of(rules, "400 end")[6..] == [
+    expect report_of(rules, "400 end")[4..] == [
+      "Worst   blink, with a contrast of 10.00:1",
+      "Ghost   blink, at 0.0%",
+      "",
       "shape  row  column  lit mV     lit  ghost mV  ghost  contrast  reached  trail ms",
       "blink  R1   C1        2885  100.0%       474   0.0%   10.00:1    96.8%        60",
     ]
@@ -369,6 +379,7 @@ test "--supply takes the place of the design's or the trimmed supply" with scena
       Wiring  4 shapes on 2 rows and 2 columns, using 4 pins
       Scan    1/2 duty and 1/2 bias, from 2400 mV
       Worst   s1, with a contrast of 5.16:1
+      Ghost   s0, at 0.0%
 
       shape  row  column  lit mV    lit  ghost mV  ghost  contrast  reached  trail ms
       s0     R1   C1        1839  93.0%       889   0.0%    6.15:1    91.7%       200
@@ -482,7 +493,7 @@ test "a run that shows every picture has the rating's figures in its second row"
     rated = rating_of(counter + "lag {each(0, 10, 49)}", options)[2]
     write_file("presses", "3400 end")
     report = run_command("play game presses{options}").stdout
-    cells = report.lines()[8].words().list()
+    cells = shape_cells(report)[1]
     expect cells[0] == "s1"
     expect rated == "Rated   lit {cells[4]}, ghost {cells[6]}, contrast {cells[7]}"
   })
@@ -651,6 +662,7 @@ test "a spare is scanned as unlit, and has no line in the report" with scenarios
       Wiring  5 shapes and 1 spare on 2 rows and 3 columns, using 5 pins
       Scan    1/2 duty and 1/2 bias, from 2622 mV
       Worst   b, with a contrast of 9.62:1
+      Ghost   b, at 0.9%
 
       shape  row  column  lit mV     lit  ghost mV  ghost  contrast  reached  trail ms
       a      R1   C1        2009  100.0%       972   0.0%   10.00:1    91.6%       100
@@ -709,7 +721,7 @@ test "with spares, a rating is still the worst of a run that shows every picture
     expect rated[0].contains("on 2 rows")
     write_file("presses", "3400 end")
     report = run_command("play game presses{options}").stdout
-    lines = report.lines()[7..].map(line => line.words().map(word => "{word}"))
+    lines = shape_cells(report)
     lit = (lines.min_by(cells => cells[3].to_int() else 0) else panic("a shape"))[4]
     ghost = (lines.max_by(cells => cells[5].to_int() else 0) else panic("a shape"))[6]
     contrast = report.lines()[4].words().last() else panic("the Worst line")

@@ -1,7 +1,7 @@
 // Words what the commands print.
 import unicode
 import ./contrast { Reading }
-import ./crystal { Curve }
+import ./crystal { Curve, Darkness }
 import ./design { Shape }
 import ./game { Tally }
 import ./glass { Glass }
@@ -58,7 +58,10 @@ pub fn game_summary(last_tick: Int, total: Tally, state: State) -> Text {
     """
 }
 
-fn percent(darkness: Int) -> Text { "{darkness / 100}.{darkness % 100 / 10}%" }
+// Shades are printed in tenths of a percent, and the summary compares them as they're printed.
+fn tenths(darkness: Int) -> Int { darkness / 10 }
+
+fn percent(darkness: Int) -> Text { "{tenths(darkness) / 10}.{tenths(darkness) % 10}%" }
 
 fn ratio_text(hundredths: Int) -> Text { "{hundredths / 100}.{(hundredths % 100).zero_pad(2)}:1" }
 
@@ -105,6 +108,36 @@ fn worst_shape(ratios: [Int?]) -> (Size, Int)? {
   worst
 }
 
+// Returns the first shape that has the darkest ghost, and that ghost.
+fn darkest_ghost(readings: [Reading], curve: Curve) -> (Size, Darkness)? {
+  claim if result is some((named, ghost)) {
+    named < readings.size
+      and readings[named].strongest_unlit_mv is some(mv)
+      and ghost == curve.darkness(mv)
+  }
+
+  claim every shape, reading in readings {
+    if reading.strongest_unlit_mv is some(mv) {
+      result is some((named, ghost))
+        and tenths(curve.darkness(mv)) <= tenths(ghost)
+        and if shape < named { tenths(curve.darkness(mv)) < tenths(ghost) }
+    }
+  }
+
+  var darkest: (Size, Darkness)? = none
+  for shape, reading in readings {
+    ghost = curve.darkness(reading.strongest_unlit_mv else continue)
+    if darkest is not some((_, most)) or tenths(ghost) > tenths(most) { darkest = (shape, ghost) }
+  }
+
+  darkest
+}
+
+fn ghost_line(shapes: [Shape], readings: [Reading], curve: Curve) -> Text {
+  (shape, ghost) = darkest_ghost(readings, curve) else return ""
+  "Ghost   {shapes[shape].name}, at {percent(ghost)}\n"
+}
+
 fn glass_summary(glass: Glass) -> Text {
   """
     Wiring  {wiring_summary(glass.wires)}
@@ -128,7 +161,7 @@ pub fn contrast_report(shapes: [Shape], glass: Glass, readings: [Reading]) -> Te
   """
     {glass_summary(glass)}
     Worst   {verdict}
-
+    {ghost_line(shapes, readings, glass.curve)}
     {unicode.format_table(lines, alignments)}
     """
 }

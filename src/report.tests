@@ -29,7 +29,9 @@ test verdict {
 
 test "each shape's line has its own readings" {
   trailing = Reading { ..murky, darkest: 8209, longest_trail_ticks: 7 }
-  expect report_lines([trailing, faint, always_lit, never_lit])[4..] == [
+  expect report_lines([trailing, faint, always_lit, never_lit])[3..] == [
+    "Ghost   s3, at 100.0%",
+    "",
     "shape  row  column  lit mV    lit  ghost mV   ghost  contrast  reached  trail ms",
     "s0     R1   C1        1750  84.3%      1250   15.6%    3.57:1    82.0%       140",
     "s1     R1   C2        1500  50.0%      1000    0.0%    1.81:1     0.0%         0",
@@ -66,16 +68,16 @@ fn figure(cell: Str) -> Int {
 
 // Works out the lines after `Worst` as a reader would, from the shapes' printed lines alone.
 fn plain_summary(shape_lines: [Text]) -> List<Text> {
-  var ghost_line = "", darkest = -1
+  var of_ghost = "", darkest = -1
   for line in shape_lines {
     [name, _, _, _, _, _, ghost, ..] = line.words().list() else panic("10 cells")
     if ghost != "-" and figure(ghost) > darkest {
       darkest = figure(ghost)
-      ghost_line = "Ghost   {name}, at {ghost}"
+      of_ghost = "Ghost   {name}, at {ghost}"
     }
   }
 
-  [ghost_line].filter(line => line != "")
+  [of_ghost].filter(line => line != "")
 }
 
 test "the summary has the worst of what the shapes' lines show" (shapes: DrawnShapes) {
