@@ -2,6 +2,9 @@
 import server/scenarios { CommandResult, read_file, read_file_bytes, run_command, write_file }
 import ./gif_reader
 
+const drip_design: [u8] = embed "../examples/drip.design"
+const drip_presses: [u8] = embed "../examples/drip.presses"
+
 // A ball comes to the left and the right hand in turn, every 100 ms.
 const juggle = """
   screen 12 4
@@ -798,5 +801,15 @@ test "Ghost names the darkest ghost, even of a shape that's never lit" with scen
 
       """
     expect run_command("play game presses") == CommandResult { stdout: expected }
+  })
+}
+
+test "Faint ends the summary of Drip on a slow crystal, and not on its own" with scenarios {
+  with_tool(() => {
+    (setting, faint) =
+      each(("", ""), ("rise 3000", "Faint   plink3, which reached 12.5% and not 96.8%\n"))
+    write_file("drip", concat([drip_design, setting]))
+    write_file("presses", drip_presses)
+    expect run_command("play drip presses").stdout.contains("Ghost   drop1b, at 9.4%\n{faint}\n")
   })
 }
