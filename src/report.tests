@@ -50,14 +50,19 @@ test "the score is the state's, which rolls over while the catches go on" {
 // Neighbors among these voltages give shades that differ, but often print the same.
 const drawn_mv = [0, 1010, 1011, 1030, 1031, 1500, 1969, 1970, 1990, 2000]
 
+// Most of these are about 10 points below one of those shades, where rounding decides the gap.
+const drawn_reached = [0, 9, 3999, 4000, 8969, 8970, 8989, 8990, 8999, 9000, 10_000]
+
 type DrawnVoltage = Size where it < drawn_mv.size
-data DrawnShape { lit: DrawnVoltage?, unlit: DrawnVoltage? }
+type DrawnReached = Size where it < drawn_reached.size
+data DrawnShape { lit: DrawnVoltage?, unlit: DrawnVoltage?, reached: DrawnReached }
 type DrawnShapes = List<DrawnShape> where it.size <= 20
 
 fn DrawnShape.reading(self) -> Reading {
   Reading {
     weakest_lit_mv: @lit.map(at => drawn_mv[at]),
     strongest_unlit_mv: @unlit.map(at => drawn_mv[at]),
+    darkest: u16(drawn_reached[@reached]),
   }
 }
 
@@ -68,16 +73,21 @@ fn figure(cell: Str) -> Int {
 
 // Works out the lines after `Worst` as a reader would, from the shapes' printed lines alone.
 fn plain_summary(shape_lines: [Text]) -> List<Text> {
-  var of_ghost = "", darkest = -1
+  var of_ghost = "", darkest = -1, of_faint = "", widest = figure("10.0%")
   for line in shape_lines {
-    [name, _, _, _, _, _, ghost, ..] = line.words().list() else panic("10 cells")
+    [name, _, _, _, lit, _, ghost, _, reached, _] = line.words().list() else panic("10 cells")
     if ghost != "-" and figure(ghost) > darkest {
       darkest = figure(ghost)
       of_ghost = "Ghost   {name}, at {ghost}"
     }
+
+    if lit != "-" and figure(lit) - figure(reached) > widest {
+      widest = figure(lit) - figure(reached)
+      of_faint = "Faint   {name}, which reached {reached} and not {lit}"
+    }
   }
 
-  [of_ghost].filter(line => line != "")
+  [of_ghost, of_faint].filter(line => line != "")
 }
 
 test "the summary has the worst of what the shapes' lines show" (shapes: DrawnShapes) {
