@@ -18,7 +18,7 @@ None.
 12. No shape is ever wired to a spare crossing.
 13. That there can be spares changes no answer for a design without any.
 14. Whatever the presses, Drip lights a splash only for a drop that was caught.
-15. No shape's line shows a darker ghost than `Ghost` does.
+15. No shape's line shows a darker ghost than `Ghost` does, and none falls over 10.0 points short of its lit shade without a `Faint` line.
 
 ## Other rules that a user would notice
 - The sixteen bytes are the game's: lives, score, dice, beat timer, pace and the designer's cells. How dark each crystal is belongs to the glass, which the game can't read.
@@ -33,7 +33,8 @@ None.
 - In a tick, the presses come first and then the beat, so a press on the beat's own tick is in time. The picture follows both.
 - Cells wrap around at 256, and the score at 10,000. A `pace` that a move sets to 0 acts as 1.
 - The last life ends the game at once, even partway through a move. The glass is still scanned until the run ends.
-- `Worst` leaves out shapes that were always lit or never, and names the first of those that tie as printed.
+- `Worst` leaves out shapes that were always lit or never.
+- Shades are rounded down to 0.1% for printing.
 - A sag starts from the rounded supply, which `Scan` prints. With 1/3 bias, `--supply 3005 --sag 10` covers 3003 mV down to 2700.
 - A trimmed supply can be over 65,535 mV. `Rated` rates it as it is, though `--supply` and the table stop at 65,535.
 - `--want` is written in digits, with one or two more after a point if it has one. So `5.`, `5.370` and `1e1` are malformed.

@@ -34,6 +34,7 @@ The summary picks from those lines by their figures as printed, and the first sh
 
 - `Worst` names the shape with the lowest **contrast**.
 - `Ghost` names the one with the darkest **ghost**, even if that's 0.0% or the shape was never lit. It's left out if no shape was ever unlit.
+- `Faint` comes last, and only if some shape's **reached** is over 10.0 points below its **lit**. It names the one that's furthest below, whether the crystal is too slow or the run just ended too soon. Drip with `rise 3000` gets `Faint   plink3, which reached 12.5% and not 96.8%`.
 
 An unlit shape shows because it shares wires with lit ones, and more so with more rows. Column wires are also slow, so a lit shape leaks into the next row of its column.
 
@@ -63,6 +64,8 @@ The report covers only the pictures that some presses reached, on a fresh batter
 - **contrast** is the lowest that any shape has on any one of them. With a sag, **lit** and **ghost** come from different supplies, and with spares they may come from different shapes, so it can be better than those two suggest.
 
 On that wiring and those supplies, `play` never reports worse, whatever the presses. And some shape, pictures and supply give each figure, though the game may never show them. Spares are never lit and aren't rated, so a wiring in which no shape is just below another can rate better.
+
+**Ratings ignore `rise` and `fall`.** They're of the shades that crystals settle at, so a crystal that's too slow for the game rates as well as a quick one. To catch that, `play` the design and look for a `Faint` line in [the report](#the-report). A slow `fall` shows in its **trail**.
 
 The table has a line for each different wiring that 2 to 65,535 pins would give these shapes and spares, with the pins that it uses, its best supply and the rating of that. Of the multiples of the bias's divisor from 0 to 65,535 mV whose rated ghost is at most `--ghost P` percent (0 to 100, default 10), the best has the highest rated contrast. Ghosts are compared before they're rounded for printing, and contrasts as printed. A tie goes to the lowest supply, so 0 means that no allowed supply beats 1.00:1. The table doesn't depend on `--pins`, `--supply`, or the design's own pins and supply.
 
@@ -184,12 +187,13 @@ One game may see fewer still. If every spin takes three rolls, its spins start f
 **The report**
 - Of the shapes that have a contrast, `Worst` is the first with the lowest.
 - No shape has a darker ghost than `Ghost` gives, to the printed tenth of a point. It names the first with that ghost, and is left out just when no shape has one.
+- There's a `Faint` line just when some shape's **reached** is over 10.0 points below its **lit**, and it names the first of those that are furthest below.
 - A trail only grows while its shape is off and still too dark.
-- Measuring a run for the report is otherwise only tested, including each shape's contrast and its longest trail.
+- Measuring a run for the report is otherwise only tested, including the figures that those lines pick from, their rounding, and each shape's longest trail.
 
 **Ratings**
 
-These are about the shades that crystals settle at. A slow crystal may never reach them in a game, which only the report's **reached** and **trail** show.
+These are about the shades that crystals settle at. A slow crystal may never reach them in a game, which only the report's `Faint`, **reached** and **trail** show.
 
 - In any picture, on any supply that a rating covers, no lit shape settles lighter than its **lit**, and no unlit one darker than its **ghost**. In any two pictures on one such supply, no shape has less than its **contrast**.
 - A rating is no gloomier than the truth. Wherever the spares are, some shape gets each figure in its worst pictures, on some covered supply.

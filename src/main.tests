@@ -813,3 +813,54 @@ test "Faint ends the summary of Drip on a slow crystal, and not on its own" with
     expect run_command("play drip presses").stdout.contains("Ghost   drop1b, at 9.4%\n{faint}\n")
   })
 }
+
+test "a run that ends too soon has a Faint line, and one with nothing unlit has no Ghost"
+    with scenarios {
+  with_tool(() => {
+    expect report_of("art dot\nline 5 0 0\nshape logo dot 10 10", "20 end")[4..] == [
+      "Worst   unknown, as no shape was both lit and unlit",
+      "Faint   logo, which reached 55.5% and not 100.0%",
+      "",
+      "shape  row  column  lit mV     lit  ghost mV  ghost  contrast  reached  trail ms",
+      "logo   R1   C1        2885  100.0%         -      -         -    55.5%         0",
+    ]
+  })
+}
+
+test "the first shape wins a tie for Ghost or Faint" with scenarios {
+  with_tool(() => {
+    shapes = """
+      shape never dot 5 10 | lives = 0
+      shape long dot 15 10 | a in 1 2 3
+      shape brief dot 25 10 | a = 2
+      shape twin dot 35 10 | a = 1
+      """
+    expect report_of("rise 1000\npace 10\n{dot}{shapes}", "1200 end", " --pins 5")[4..] == [
+      "Worst   long, with a contrast of 10.00:1",
+      "Ghost   never, at 0.0%",
+      "Faint   brief, which reached 18.0% and not 100.0%",
+      "",
+      "shape  row  column  lit mV     lit  ghost mV  ghost  contrast  reached  trail ms",
+      "never  R1   C1           -       -       474   0.0%         -     0.0%         0",
+      "long   R1   C2        2885  100.0%       474   0.0%   10.00:1    44.9%       160",
+      "brief  R1   C3        2885  100.0%       474   0.0%   10.00:1    18.0%        60",
+      "twin   R1   C4        2885  100.0%       474   0.0%   10.00:1    18.0%        60",
+    ]
+  })
+}
+
+test "a shape is faint at 10.1 points short, and not at 10.0" with scenarios {
+  with_tool(() => {
+    (settings, reached, faint) = each(
+      ("rise 60\npace 8", "90.0%", ""),
+      ("rise 43\npace 6", "89.9%", "Faint   blink, which reached 89.9% and not 100.0%\n"),
+    )
+    lines = report_of("{settings}\n{dot}shape blink dot 10 10 | a = 1", "1000 end")
+    expect lines[5..].join("\n") == """
+      Ghost   blink, at 0.0%
+      {faint}
+      shape  row  column  lit mV     lit  ghost mV  ghost  contrast  reached  trail ms
+      blink  R1   C1        2885  100.0%       474   0.0%   10.00:1    {reached}       240
+      """
+  })
+}

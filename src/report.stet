@@ -138,6 +138,55 @@ fn ghost_line(shapes: [Shape], readings: [Reading], curve: Curve) -> Text {
   "Ghost   {shapes[shape].name}, at {percent(ghost)}\n"
 }
 
+// A shape is faint if it falls short of its lit shade by more than this.
+const faint_margin_tenths = 100
+
+fn shortfall(reading: Reading, lit: Darkness) -> Int { tenths(lit) - tenths(reading.darkest) }
+
+// Of the faint shapes, returns the first that fell furthest short, and its lit shade.
+fn faintest_shape(readings: [Reading], curve: Curve) -> (Size, Darkness)? {
+  claim if result is some((named, lit)) {
+    named < readings.size
+      and readings[named].weakest_lit_mv is some(mv)
+      and lit == curve.darkness(mv)
+      and shortfall(readings[named], lit) > 100
+  }
+
+  claim every shape, reading in readings {
+    if reading.weakest_lit_mv is some(mv) {
+      gap = shortfall(reading, curve.darkness(mv))
+      match result {
+        none => gap <= 100
+        some((named, lit)) if shape < named => gap < shortfall(readings[named], lit)
+        some((named, lit)) => gap <= shortfall(readings[named], lit)
+      }
+    }
+  }
+
+  var faintest: (Size, Darkness)? = none, widest = faint_margin_tenths
+  for shape, reading in readings {
+    invariant widest == match faintest {
+      none => faint_margin_tenths
+      some((named, shade)) => shortfall(readings[named], shade)
+    }
+
+    lit = curve.darkness(reading.weakest_lit_mv else continue)
+    gap = shortfall(reading, lit)
+    if gap > widest {
+      faintest = (shape, lit)
+      widest = gap
+    }
+  }
+
+  faintest
+}
+
+fn faint_line(shapes: [Shape], readings: [Reading], curve: Curve) -> Text {
+  (shape, lit) = faintest_shape(readings, curve) else return ""
+  reached = readings[shape].darkest
+  "Faint   {shapes[shape].name}, which reached {percent(reached)} and not {percent(lit)}\n"
+}
+
 fn glass_summary(glass: Glass) -> Text {
   """
     Wiring  {wiring_summary(glass.wires)}
@@ -161,7 +210,7 @@ pub fn contrast_report(shapes: [Shape], glass: Glass, readings: [Reading]) -> Te
   """
     {glass_summary(glass)}
     Worst   {verdict}
-    {ghost_line(shapes, readings, glass.curve)}
+    {ghost_line(shapes, readings, glass.curve)}{faint_line(shapes, readings, glass.curve)}
     {unicode.format_table(lines, alignments)}
     """
 }

@@ -31,6 +31,7 @@ test "each shape's line has its own readings" {
   trailing = Reading { ..murky, darkest: 8209, longest_trail_ticks: 7 }
   expect report_lines([trailing, faint, always_lit, never_lit])[3..] == [
     "Ghost   s3, at 100.0%",
+    "Faint   s1, which reached 0.0% and not 50.0%",
     "",
     "shape  row  column  lit mV    lit  ghost mV   ghost  contrast  reached  trail ms",
     "s0     R1   C1        1750  84.3%      1250   15.6%    3.57:1    82.0%       140",
