@@ -864,3 +864,19 @@ test "a shape is faint at 10.1 points short, and not at 10.0" with scenarios {
       """
   })
 }
+
+test "a game that keeps speeding up ends with a beat on every tick" with scenarios {
+  with_tool(() => {
+    lines = report_of("pace 10\nmove beat | | catch, pace -= 3", "1000 end", " --log")
+    expect lines[..6].map(line => "{line[..7].trim()}").join(" ") == "180 320 400 420 440 460"
+    expect lines[33..] == [
+      "Game    33 catches and 0 misses in 1000 ms: score 33, 3 lives left",
+      "State   03 21 00 01 00 00 00 00 00 00 00 00 00 00 00 00",
+      "Wiring  0 shapes on 1 row and 0 columns, using 1 pin",
+      "Scan    1/1 duty and 1/2 bias, from 3000 mV",
+      "Worst   unknown, as no shape was both lit and unlit",
+      "",
+      "shape  row  column  lit mV  lit  ghost mV  ghost  contrast  reached  trail ms",
+    ]
+  })
+}
