@@ -1,6 +1,6 @@
 // Runs the table of moves. Nothing here can see the screen: a tick takes the state, the table and
 // the buttons that were pressed, and nothing else.
-import ./state { Cell, Condition, Sides, State, Value }
+import ./state { Cell, Condition, Sides, State, Value, pace_cell }
 
 pub type Event = beat | press(button: Size)
 
@@ -33,12 +33,31 @@ fn Operator.apply(self, cell: u8, value: u8) -> u8 {
   }
 }
 
+spec fn changes_pace_only_by(actions: [Action], operators: [Operator]) -> Bool {
+  every action in actions {
+    match action {
+      :change(cell, operator, _) => cell != pace_cell or operators.has(operator)
+      :roll(cell, _) => cell != pace_cell
+      :caught | :missed | :stop => true
+    }
+  }
+}
+
 // Returns whether the moves below this one should still be tried.
 fn make_move(edit state: State, actions: [Action], edit tally: Tally) -> Bool {
   claim state.lives() + tally.misses == old state.lives() + old tally.misses
   claim state.lives() <= old state.lives()
   claim if not actions.has(:missed) { state.lives() == old state.lives() }
   claim if old state.is_over() { state == old state and tally == old tally }
+
+  // A game that speeds up never gets slower, and one that slows down never gets faster.
+  claim if changes_pace_only_by(actions, [:subtract]) {
+    state.bytes[pace_cell] <= old state.bytes[pace_cell]
+  }
+
+  claim if changes_pace_only_by(actions, [:add, :shift_left]) {
+    state.bytes[pace_cell] >= old state.bytes[pace_cell]
+  }
 
   for action in actions {
     if state.is_over() { return false }

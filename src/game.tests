@@ -54,9 +54,9 @@ test "the score counts the catches of any table" (moves: List<Move>, ticks: List
   expect state.score() == catches % 10_000
 }
 
-// The plain version of an operator works in whole numbers, and wraps at the end.
+// The plain version of an operator works in whole numbers, which may not fit in a byte.
 fn plain_operation(symbol: Str, cell: Int, value: Int) -> Int {
-  whole = match symbol {
+  match symbol {
     "=" => value
     "+=" => cell + value
     "-=" => cell - value
@@ -66,14 +66,18 @@ fn plain_operation(symbol: Str, cell: Int, value: Int) -> Int {
     ">>=" => cell / 2.pow(min(value, 20))
     else => panic("README.md has no such operator")
   }
-
-  whole.floor_mod(256)
 }
 
-test "each operator does what its symbol says" (cell: u8) {
+test "each operator does what its symbol says, and a cell wraps but the pace stops" (start: u8) {
   for operator in Operator.all {
     for value in 0..256 {
-      expect operator.apply(cell, u8(value)) == plain_operation(operator.symbol, cell, value)
+      var state = State.new(1, start, 1)
+      state.set(hand, start)
+      changes = [hand, pace_cell].map(cell => Action.change(cell, operator, :number(u8(value))))
+      _ = tick(edit state, [on(:press(0), [], changes)], [0])
+      whole = plain_operation(operator.symbol, start, value)
+      expect state.bytes[hand] == whole.floor_mod(256)
+      expect state.bytes[pace_cell] == whole.clamp(0, 255)
     }
   }
 }
@@ -120,7 +124,7 @@ fn PlainMove.real(self) -> Move {
     match action {
       :add(amount) =>
         actions.extend([:change(hand, :add, :number(amount)), :change(hand, :mask, :number(3))])
-      :set_pace(pace) => actions.push(:change(state.pace_cell, :set, :number(pace)))
+      :set_pace(pace) => actions.push(:change(pace_cell, :set, :number(pace)))
       :caught => actions.push(:caught)
       :missed => actions.push(:missed)
       :stop => actions.push(:stop)
