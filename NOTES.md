@@ -19,6 +19,7 @@ None.
 13. That there can be spares changes no answer for a design without any.
 14. Whatever the presses, Drip lights a splash only for a drop that was caught.
 15. No shape's line shows a darker ghost than `Ghost` does, and none falls over 10.0 points short of its lit shade without a `Faint` line.
+16. Subtracting from the pace never raises it, and adding to it or shifting it left never lowers it.
 
 ## Other rules that a user would notice
 - The sixteen bytes are the game's: lives, score, dice, beat timer, pace and the designer's cells. How dark each crystal is belongs to the glass, which the game can't read.
@@ -31,7 +32,7 @@ None.
 - A time counts as the 20 ms tick that holds it, and a run includes the tick of its `end`.
 - The tick at 0 ms counts toward the first beat, so with `pace 25` the beats are at 480 ms, 980 ms and so on.
 - In a tick, the presses come first and then the beat, so a press on the beat's own tick is in time. The picture follows both.
-- Cells wrap around at 256, and the score at 10,000. A `pace` that a move sets to 0 acts as 1.
+- The score wraps around at 10,000.
 - The last life ends the game at once, even partway through a move. The glass is still scanned until the run ends.
 - `Worst` leaves out shapes that were always lit or never.
 - Shades are rounded down to 0.1% for printing.

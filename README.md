@@ -124,6 +124,7 @@ The numbers shown are the defaults. Conditions and actions are separated by comm
 - A **value** is a number from 0 to 255, a cell, `pace`, `lives`, or the score's `ones`, `tens`, `hundreds` or `thousands`.
 - A **condition** compares two values by `=`, `!=`, `<`, `<=`, `>` or `>=`, tests a bit as in `tap has 3`, or lists choices as in `ones in 0 5`.
 - An **action** is `catch`, which scores a point, `miss`, which costs a life, or `stop`. Or it changes a cell or `pace` by `=`, `+=`, `-=`, `or=`, `and=`, `<<=` or `>>=`, or to a random number below N by `roll N`, as [The dice](#the-dice) describes.
+- Your own cells wrap around at 256, but `pace` never wraps. Where `+=`, `-=` or `<<=` would take it below 0 or above 255, it stops at that end, and later actions and conditions see that value. So `pace <<= 255` takes 1 to 255, and leaves 0 as 0. A pace of 0 acts as 1.
 - An event's moves are tried from the top until a `stop`, and each sees what those above it did.
 
 Shapes take the crossings in the order of the design, down each column in turn. `spare` skips some, so that a digit can start at the top of a column, and it can be given any number of times. A spare has no crystal, is never drawn and has no line in the report. `wire` shows it as `-`, and the driver scans it as unlit. Spares count along with shapes in choosing the rows and columns, even at the end of a design, so two digits that are each followed by `spare` give:
@@ -173,6 +174,7 @@ One game may see fewer still. If every spin takes three rolls, its spins start f
 - The state is sixteen bytes and nothing else.
 - Each miss costs one life, and nothing else takes or gives one. With no lives left, the state never changes.
 - A tick has no miss unless the table has a `miss` for the beat, or for a button pressed in that tick.
+- A move that changes the pace only by `-=` never raises it, and one that changes it only by `+=` and `<<=` never lowers it. The exact pace that a move leaves is only tested.
 - A move is only made when its conditions hold. That every move which is due does get made, and when a beat falls, are only tested.
 
 **The glass**

@@ -880,3 +880,38 @@ test "a game that keeps speeding up ends with a beat on every tick" with scenari
     ]
   })
 }
+
+test "later actions see a pace that has stopped at an end" with scenarios {
+  with_tool(() => {
+    rules = """
+      pace 200
+      button go
+      cell sum
+      cell doubled
+      cell far
+      cell zero 9
+      cell exact
+      move go | | pace += 100, sum = pace
+      move go | | pace = 128, pace <<= 1, doubled = pace
+      move go | | pace = 1, pace <<= 255, far = pace
+      move go | | pace = 0, pace <<= 255, zero = pace
+      move go | | pace = 127, pace <<= 1, exact = pace
+      """
+    expect report_of(rules, "100 go\n200 end")[1]
+      == "State   03 00 00 01 00 0b fe ff ff ff 00 fe 00 00 00 00"
+  })
+}
+
+test "the designer's own cells wrap" with scenarios {
+  with_tool(() => {
+    rules = """
+      button go
+      cell down 1
+      cell up 200
+      cell bits 129
+      move go | | down -= 3, up += 100, bits <<= 1
+      """
+    expect report_of(rules, "100 go\n200 end")[1]
+      == "State   03 00 00 01 00 0b 19 fe 2c 02 00 00 00 00 00 00"
+  })
+}
