@@ -4,30 +4,22 @@
 None.
 
 ## Rules that must always hold
-1. Every shape gets a wire crossing of its own, on pins that the design has.
+1. Every shape gets a wire crossing of its own, on pins that the design has, and never a spare one.
 2. A design with too many shapes and spares for its pins is refused, and a design that fits never is.
-3. A fading ghost never costs a life: catches and misses are the same on any glass.
-4. A life is lost only by a `miss` in the table, and once the last is gone the game stands still.
-5. The same design and presses always give the same game, and its whole state is sixteen bytes.
+3. A life is lost only by a `miss` in the table, and never to a fading ghost. Once the last is gone, the game stands still.
+4. The same design and presses always give the same game, whatever the glass is like. Its whole state is sixteen bytes, and it can't read how dark a crystal is.
+5. Subtracting from the pace never raises it, and adding to it or shifting it left never lowers it.
 6. The scan drives every lit shape harder than any unlit one, and leaves no net voltage on a crystal.
 7. A crystal only moves toward the shade that its voltage calls for, and gets there in the end.
-8. No outcome of up to three rolls in a row, each with the same N of 16 or less, is impossible: some seed gives it. That's counted over all seeds, and not within one game.
-9. A rating is a guarantee. On that wiring, with any presses and any supply that it covers, `play` never reports a lighter lit shade, a darker ghost or a lower contrast for any shape.
-10. A rating is no gloomier than the truth: some shape, pictures and covered supply give each of its figures.
-11. No allowed supply rates better than the one in the table.
-12. No shape is ever wired to a spare crossing.
-13. That there can be spares changes no answer for a design without any.
-14. Whatever the presses, Drip lights a splash only for a drop that was caught.
-15. No shape's line shows a darker ghost than `Ghost` does, and none falls over 10.0 points short of its lit shade without a `Faint` line.
-16. Subtracting from the pace never raises it, and adding to it or shifting it left never lowers it.
+8. No shape's line shows a darker ghost than `Ghost` does, and none falls over 10.0 points short of its lit shade without a `Faint` line.
+9. A rating is exactly the worst that can happen. On that wiring, with any presses and any supply that it covers, `play` never reports a lighter lit shade, a darker ghost or a lower contrast for any shape. And some shape, pictures and covered supply give each of its figures.
+10. No allowed supply rates better than the one in the table.
+11. Whatever the presses, Drip lights a splash only for a drop that was caught.
 
 ## Other rules that a user would notice
-- The sixteen bytes are the game's: lives, score, dice, beat timer, pace and the designer's cells. How dark each crystal is belongs to the glass, which the game can't read.
-- The pins are the row wires and the column wires together, one pin each. Buttons and power use none of them.
+- Buttons and power use none of a design's pins.
 - Presses come from a file, and the game isn't played live.
 - A supply that's too weak to tell lit from unlit is played, and the report shows its poor contrast. Rule 6 holds in the driver's steps, but voltages are whole millivolts, so the two can tie with a tiny `supply` or a `lag` near 49. A `supply` below the bias's divisor drives nothing.
-- Shapes and spares fill each column from the top, in the order of the design, so that order decides which shape leaks into which.
-- A rating is of the shapes where they are. A spare is never lit and is never rated, so by rules 10 and 11 a wiring in which no shape is just below another can rate better than one with dummy shapes, and have another best supply.
 - The bias is 1 over 1 + the square root of the rows, to the nearest. A `supply` is rounded down to a multiple of that divisor.
 - A time counts as the 20 ms tick that holds it, and a run includes the tick of its `end`.
 - The tick at 0 ms counts toward the first beat, so with `pace 25` the beats are at 480 ms, 980 ms and so on.
