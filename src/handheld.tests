@@ -2,15 +2,14 @@ import random
 import ./driver { Lag }
 import ./glass { Optics }
 import ./presses { tick_ms }
+import ./sample_designs { drip_design }
 import ./wiring { Pins }
-
-const drip_text: [u8] = embed "../examples/drip.design"
 
 type DripPins = Pins where 15 <= it <= 60
 
 data Tap { wait: u8, is_right: Bool }
 
-fn drip(optics: Optics) -> Design { Design { ..design.parse(drip_text.utf8_lossy()), optics } }
+fn drip(optics: Optics) -> Design { Design { ..design.parse(drip_design), optics } }
 
 fn script_of(taps: [Tap], ticks: Int) -> Script {
   var text = "", tick = 0
@@ -160,7 +159,7 @@ fn drip_frames(design_text: Str, presses_text: Str) -> List<Frame> {
 
 test "Drip splashes for a bucket that's just in time, and not for one that's late" {
   (press_ms, is_caught) = each((2860, true), (2900, false))
-  frames = drip_frames(drip_text.utf8_lossy(), "{press_ms} left\n3600 end")
+  frames = drip_frames(drip_design, "{press_ms} left\n3600 end")
   expect frames[2860 / tick_ms].tally
     == if is_caught { Tally { catches: 1 } } else { Tally { misses: 1 } }
   expect frames.any(frame => frame.lit.has("plink1")) == is_caught
@@ -179,7 +178,7 @@ test "Drip shows a splash only where a drop was caught, and a puddle where one w
     }
   }
 
-  frames = drip_frames(drip_text.utf8_lossy().replace("seed 2027", "seed {dice}"), text)
+  frames = drip_frames(drip_design.replace("seed 2027", "seed {dice}"), text)
   var caught_at: Int? = none, missed_at: Int? = none
   for tick in 1..frames.size {
     (before, now) = (frames[tick - 1], frames[tick])

@@ -1,31 +1,9 @@
 // These tests run the real main on a simulated machine.
 import server/scenarios { CommandResult, read_file, read_file_bytes, run_command, write_file }
 import ./gif_reader
-
-const drip_design: [u8] = embed "../examples/drip.design"
-const drip_presses: [u8] = embed "../examples/drip.presses"
-
-// A ball comes to the left and the right hand in turn, every 100 ms.
-const juggle = """
-  screen 12 4
-  pins 5
-  pace 5
-  lives 2
-  button swap
-  cell hand
-  cell ball
-  move swap |             | hand += 1, hand and= 1
-  move beat |             | ball += 1, ball and= 1
-  move beat | ball = hand | catch, stop
-  move beat |             | miss
-  art block
-    fill 0 0  2 0  2 2  0 2
-  shape ball0 block 0 0 | ball = 0
-  shape ball1 block 4 0 | ball = 1
-  shape hand0 block 0 2 | hand = 0
-  shape hand1 block 4 2 | hand = 1
-  shape over block 8 0 | lives = 0
-  """
+import ./sample_designs {
+  counter, crowd, digit_row, drip_design, drip_presses, every_picture, juggle,
+}
 
 fn with_tool(scene: fn()) {
   scenarios.run(main, autostart: false, files: [("juggle", juggle)], scene)
@@ -160,12 +138,6 @@ test "a film that can't be saved" with scenarios {
     expect run_command("play juggle presses --film no/out.gif")
       == refusal(3, "no/out.gif: no such file or folder")
   })
-}
-
-// The shapes are named s0, s1 and so on.
-fn crowd(shapes: Int, pins: Int) -> Text {
-  lines = List.filled_by(shapes, at => "shape s{at} nothing 0 0\n")
-  "screen 1 1\npins {pins}\nart nothing\n" + lines.join("")
 }
 
 // Returns the words of each shape's line in a report, however long its summary is.
@@ -356,26 +328,10 @@ test "with a rise and fall of 20, a crystal goes half of its way in each tick" w
   })
 }
 
-// Four shapes count in binary, so that 16 beats show every picture.
-const counter = """
-  screen 40 40
-  pins 4
-  pace 10
-  cell a
-  move beat | | a += 1
-  art dot
-    line 5 0 0
-  shape s0 dot 5 10 | a has 0
-  shape s1 dot 13 10 | a has 1
-  shape s2 dot 21 10 | a has 2
-  shape s3 dot 29 10 | a has 3
-
-  """
-
 test "--supply takes the place of the design's or the trimmed supply" with scenarios {
   with_tool(() => {
     write_file("game", counter + each("supply 9000", ""))
-    write_file("presses", "3400 end")
+    write_file("presses", every_picture)
     expected = """
       Game    0 catches and 0 misses in 3400 ms: score 0, 3 lives left
       State   03 00 00 01 00 01 0a 11 00 00 00 00 00 00 00 00
@@ -397,12 +353,6 @@ test "--supply takes the place of the design's or the trimmed supply" with scena
     expect run_command("play game presses --supply 65536")
       == refusal(2, "--supply must be from 0 to 65535 (see --help)")
   })
-}
-
-// Each digit is seven shapes.
-fn digit_row(count: Int, settings: Str) -> Text {
-  lines = List.filled_by(count, at => "digit d{at} ones {5 + 20 * at} 5 24\n")
-  "screen 200 40\n{settings}\n" + lines.join("")
 }
 
 // Returns the lines that `rate` prints.
@@ -494,7 +444,7 @@ test "a run that shows every picture has the rating's figures in its second row"
   with_tool(() => {
     options = " --supply {each(0, 2401, 3000, 4500)}"
     rated = rating_of(counter + "lag {each(0, 10, 49)}", options)[2]
-    write_file("presses", "3400 end")
+    write_file("presses", every_picture)
     report = run_command("play game presses{options}").stdout
     cells = shape_cells(report)[1]
     expect cells[0] == "s1"
@@ -722,7 +672,7 @@ test "with spares, a rating is still the worst of a run that shows every picture
     options = " --pins 6 --supply 2600"
     rated = rating_of(plan, options)
     expect rated[0].contains("on 2 rows")
-    write_file("presses", "3400 end")
+    write_file("presses", every_picture)
     report = run_command("play game presses{options}").stdout
     lines = shape_cells(report)
     lit = (lines.min_by(cells => cells[3].to_int() else 0) else panic("a shape"))[4]
@@ -808,7 +758,7 @@ test "Faint ends the summary of Drip on a slow crystal, and not on its own" with
   with_tool(() => {
     (setting, faint) =
       each(("", ""), ("rise 3000", "Faint   plink3, which reached 12.5% and not 96.8%\n"))
-    write_file("drip", concat([drip_design, setting]))
+    write_file("drip", drip_design + setting)
     write_file("presses", drip_presses)
     expect run_command("play drip presses").stdout.contains("Ghost   drop1b, at 9.4%\n{faint}\n")
   })

@@ -1,4 +1,5 @@
 import ./glass { Optics }
+import ./sample_designs { crowd }
 
 // On the usual curve, these voltages are 0%, 15.62%, 50%, 84.37% and 100% dark.
 const sharp = Reading { weakest_lit_mv: 2000, strongest_unlit_mv: 1000 }
@@ -9,8 +10,7 @@ const never_lit = Reading { strongest_unlit_mv: 2000 }
 
 // The shapes are named s0, s1 and so on.
 fn report_lines(readings: [Reading]) -> List<Text> {
-  shape_lines = List.filled_by(readings.size, at => "shape s{at} nothing 0 0\n")
-  plan = design.parse("screen 1 1\npins 9\nart nothing\n" + shape_lines.join(""))
+  plan = design.parse(crowd(readings.size, 9))
   glass = Glass.new(wiring.assign(plan.layout, plan.pins), Optics {})
   contrast_report(plan.shapes, glass, readings).lines().map(line => "{line}")
 }
