@@ -1,8 +1,9 @@
 // These tests run the real main on a simulated machine.
 import server/scenarios { CommandResult, read_file, read_file_bytes, run_command, write_file }
 import ./gif_reader
+import ./printout { Printout }
 import ./sample_designs {
-  counter, crowd, digit_row, drip_design, drip_presses, every_picture, juggle,
+  counter, crowd, digit_row, drip_design, drip_presses, every_picture, juggle, tiny,
 }
 
 fn with_tool(scene: fn()) {
@@ -11,6 +12,35 @@ fn with_tool(scene: fn()) {
 
 fn refusal(exit_code: Int, message: Str) -> CommandResult {
   CommandResult { exit_code, stderr: "handheld: {message}\n" }
+}
+
+// Runs a command that has to succeed.
+fn printed_by(arguments: Str) -> Printout {
+  run = run_command(arguments)
+  expect run.exit_code == 0 and run.stderr == "" and run.stdout.ends_with("\n")
+  Printout { text: run.stdout }
+}
+
+// Tests find a summary's lines by label, so their order is checked here, for every run.
+fn expect_first_labels(lines: [Text], labels: [Str]) {
+  for at, label in labels { expect lines[at].starts_with("{label} ") }
+}
+
+fn play(plan: Str, script: Str, options: Str = "") -> Printout {
+  write_file("played.design", plan)
+  write_file("played.presses", script)
+  printed = printed_by("play played.design played.presses {options}")
+  has_preamble = options.contains("--log") or options.contains("--still")
+  lines = if has_preamble { printed.lines_from("Game") } else { printed.lines() }
+  expect_first_labels(lines, ["Game", "State", "Wiring", "Scan", "Worst"])
+  printed
+}
+
+fn rate(plan: Str, options: Str = "") -> Printout {
+  write_file("rated.design", plan)
+  printed = printed_by("rate rated.design {options}")
+  expect_first_labels(printed.lines(), ["Wiring", "Scan", "Rated"])
+  printed
 }
 
 test "wire prints each shape at its crossing" with scenarios {
@@ -76,8 +106,7 @@ test "presses that are wrong" with scenarios {
 
 test "play reports each shape's contrast" with scenarios {
   with_tool(() => {
-    write_file("juggle", juggle + "\ncrystal 500 1500\nsupply 2000\nlag 0\nrise 20\nfall 20")
-    write_file("presses", "50 swap\n150 swap\n200 end")
+    plan = juggle + "\ncrystal 500 1500\nsupply 2000\nlag 0\nrise 20\nfall 20"
     expected = """
       Game    2 catches and 0 misses in 200 ms: score 2, 2 lives left
       State   02 02 00 01 00 01 05 00 00 00 00 00 00 00 00 00
@@ -94,7 +123,7 @@ test "play reports each shape's contrast" with scenarios {
       over   R1   C3           -       -       707  11.0%         -    11.0%         0
 
       """
-    expect run_command("play juggle presses") == CommandResult { stdout: expected }
+    expect play(plan, "50 swap\n150 swap\n200 end").text == expected
   })
 }
 
@@ -140,25 +169,19 @@ test "a film that can't be saved" with scenarios {
   })
 }
 
-// Returns the words of each shape's line in a report, however long its summary is.
-fn shape_cells(report: Str) -> List<List<Text>> {
-  listing = report.cut_text("\n\n").1 else panic("a blank line ends the summary")
-  listing.lines()[1..].map(line => line.words().map(word => "{word}"))
-}
-
 test "the chart and the report give each shape the same crossing, and no other shape has it"
     with scenarios {
   with_tool(() => {
     (shapes, pins, rows) = each((7, 8, 1), (11, 7, 3), (20, 9, 4), (56, 15, 7))
     write_file("crowd", crowd(shapes, pins))
-    write_file("presses", "0 end")
     chart =
-      run_command("wire crowd").stdout.lines()[3..].map(line => line.words().map(word => "{word}"))
+      printed_by("wire crowd").lines_from("C1").map(line => line.words().map(word => "{word}"))
     expect chart.all(line => line.size == 1 + rows) and rows + chart.size <= pins
     expect chart.flat_map(line => line[1..].filter(name => name != "-"))
       == List.filled_by(shapes, at => "s{at}")
-    listed =
-      shape_cells(run_command("play crowd presses").stdout).map(cells => cells[..3].join(" "))
+    listed = play(crowd(shapes, pins), "0 end")
+      .rows()
+      .map(row => "{row["shape"]} {row["row"]} {row["column"]}")
     expect listed == List.filled_by(shapes, at => "s{at} R{at % rows + 1} C{at / rows + 1}")
   })
 }
@@ -167,25 +190,22 @@ test "both commands take a full grid and refuse one more shape, wherever the pin
     with scenarios {
   with_tool(() => {
     command = each("wire crowd", "play crowd presses")
-    (design_pins, option) = each((17, ""), (2, " --pins 17"), (99, " --pins 17"))
+    (design_pins, option) = each((17, ""), (2, "--pins 17"), (99, "--pins 17"))
     write_file("presses", "0 end")
     write_file("crowd", crowd(72, design_pins))
-    expect run_command(command + option).stdout
+    expect run_command("{command} {option}").stdout
       .contains("72 shapes on 8 rows and 9 columns, using 17 pins")
     write_file("crowd", crowd(73, design_pins))
-    expect run_command(command + option)
+    expect run_command("{command} {option}")
       == refusal(1, "73 shapes are too many for 17 pins, whose wires cross at most 72 times")
   })
 }
 
 test "the log has every catch and miss of a busy tick" with scenarios {
   with_tool(() => {
-    write_file(
-      "busy",
-      "screen 1 1\npins 2\nbutton hit\nbutton drop\nmove hit || catch\nmove drop || miss",
-    )
-    write_file("presses", "0 hit\n1 drop\n20 hit\n20 drop\n20 hit\n20 drop\n20 hit\n20 end")
-    expect run_command("play busy presses --log").stdout.lines()[..3] == [
+    rules = "button hit\nbutton drop\nmove hit || catch\nmove drop || miss"
+    script = "0 hit\n1 drop\n20 hit\n20 drop\n20 hit\n20 drop\n20 hit\n20 end"
+    expect play(tiny(rules), script, "--log").lines_before("State") == [
       "      0 ms  catch miss  02 01 00 01 00 01 19 00 00 00 00 00 00 00 00 00",
       "     20 ms  catch catch miss miss  00 03 00 01 00 01 19 00 00 00 00 00 00 00 00 00",
       "Game    3 catches and 3 misses in 20 ms: score 3, game over",
@@ -198,15 +218,6 @@ test "a still can be of the run's last tick" with scenarios {
     write_file("presses", "200 end")
     expect run_command("play juggle presses --still 219").stdout.starts_with("At 200 ms\n")
   })
-}
-
-// Returns the lines that `play` prints, for a design with these rules and a small screen.
-fn report_of(rules: Str, presses: Str, options: Str = "") -> List<Text> {
-  write_file("game", "screen 20 20\npins 2\n{rules}")
-  write_file("presses", presses)
-  run = run_command("play game presses{options}")
-  expect run.exit_code == 0
-  run.stdout.lines().map(line => "{line}")
 }
 
 // With `pace 1` this is 65,535 beats, which bring the dice back to their seed.
@@ -224,7 +235,7 @@ test "a fruit machine pays on three 3s" with scenarios {
       move beat | a = 3, b = 3, c = 3, won = 0 | catch, won = 1
       move beat |                              | a = 0, b = 0, c = 0
       """
-    expect report_of(machine, whole_cycle)[..2] == [
+    expect play(tiny(machine), whole_cycle).lines_before("Wiring") == [
       "Game    1 catch and 0 misses in 1310680 ms: score 1, 3 lives left",
       "State   03 01 00 01 00 00 01 00 00 00 01 00 00 00 00 00",
     ]
@@ -245,7 +256,7 @@ test "reels of 8 show three of each number" with scenarios {
       move beat | a = b, b = c | bit = 1, bit <<= a, seen or= bit
       move beat |              | a = 0, b = 0, c = 0, bit = 0
       """
-    expect report_of(machine, whole_cycle)[1]
+    expect play(tiny(machine), whole_cycle).line("State")
       == "State   03 00 00 eb 07 00 01 00 00 00 00 ff 00 00 00 00"
   })
 }
@@ -266,7 +277,7 @@ test "reels of 16 show three of each number" with scenarios {
       move beat | a = b, b = c, a >= 8 | a -= 8, bit = 1, bit <<= a, high or= bit
       move beat |                      | a = 0, b = 0, c = 0, bit = 0
       """
-    expect report_of(machine, whole_cycle)[1]
+    expect play(tiny(machine), whole_cycle).line("State")
       == "State   03 00 00 01 00 00 01 00 00 00 00 ff ff 00 00 00"
   })
 }
@@ -274,7 +285,7 @@ test "reels of 16 show three of each number" with scenarios {
 test "a roll of 5 gives its top number on just a fifth of the seeds" with scenarios {
   with_tool(() => {
     rules = "pace 1\ncell a\nmove beat || a roll 5\nmove beat | a = 4 | catch\nmove beat || a = 0"
-    expect report_of(rules, whole_cycle)[..2] == [
+    expect play(tiny(rules), whole_cycle).lines_before("Wiring") == [
       "Game    13,107 catches and 0 misses in 1310680 ms: score 3107, 3 lives left",
       "State   03 23 0c 01 00 00 01 00 00 00 00 00 00 00 00 00",
     ]
@@ -291,7 +302,7 @@ test "the log shows the dice take one step for each roll, even of 1" with scenar
       move spin |              | a roll 6, b roll 1
       move spin | a < 6, b = 0 | catch, a = 0
       """
-    expect report_of(rules, "100 spin\n300 spin\n300 spin", " --log")[..4] == [
+    expect play(tiny(rules), "100 spin\n300 spin\n300 spin", "--log").lines_before("Wiring") == [
       "    100 ms  catch  03 01 00 66 8f 06 19 00 00 00 00 00 00 00 00 00",
       "    300 ms  catch catch  03 03 00 b3 43 10 19 00 00 00 00 00 00 00 00 00",
       "Game    3 catches and 0 misses in 1300 ms: score 3, 3 lives left",
@@ -304,21 +315,23 @@ const dot = "cell a\nmove beat || a += 1\nart dot\nline 5 0 0\n"
 
 test "a supply too weak to tell lit from unlit is played, and its contrast shown" with scenarios {
   with_tool(() => {
-    expect report_of("supply 2\n{dot}shape blink dot 10 10 | a has 0", "2000 end")[3..] == [
-      "Scan    1/1 duty and 1/2 bias, from 2 mV",
-      "Worst   blink, with a contrast of 1.00:1",
-      "Ghost   blink, at 0.0%",
-      "",
-      "shape  row  column  lit mV   lit  ghost mV  ghost  contrast  reached  trail ms",
-      "blink  R1   C1           1  0.0%         0   0.0%    1.00:1     0.0%         0",
-    ]
+    expect play(tiny("supply 2\n{dot}shape blink dot 10 10 | a has 0"), "2000 end")
+        .lines_from("Scan")
+      == [
+        "Scan    1/1 duty and 1/2 bias, from 2 mV",
+        "Worst   blink, with a contrast of 1.00:1",
+        "Ghost   blink, at 0.0%",
+        "",
+        "shape  row  column  lit mV   lit  ghost mV  ghost  contrast  reached  trail ms",
+        "blink  R1   C1           1  0.0%         0   0.0%    1.00:1     0.0%         0",
+      ]
   })
 }
 
 test "with a rise and fall of 20, a crystal goes half of its way in each tick" with scenarios {
   with_tool(() => {
     rules = "rise 20\nfall 20\npace 5\n{dot}shape blink dot 10 10 | a = 1"
-    expect report_of(rules, "400 end")[4..] == [
+    expect play(tiny(rules), "400 end").lines_from("Worst") == [
       "Worst   blink, with a contrast of 10.00:1",
       "Ghost   blink, at 0.0%",
       "",
@@ -355,17 +368,9 @@ test "--supply takes the place of the design's or the trimmed supply" with scena
   })
 }
 
-// Returns the lines that `rate` prints.
-fn rating_of(plan: Str, options: Str = "") -> List<Text> {
-  write_file("game", plan)
-  run = run_command("rate game{options}")
-  expect run.exit_code == 0 and run.stderr == "" and run.stdout.ends_with("\n")
-  run.stdout.lines().map(line => "{line}")
-}
-
 test "rate needs only a design" with scenarios {
   with_tool(() => {
-    expect rating_of(digit_row(1, "pins 6")) == [
+    expect rate(digit_row(1, "pins 6")).lines() == [
       "Wiring  7 shapes on 2 rows and 4 columns, using 6 pins",
       "Scan    1/2 duty and 1/2 bias, from 2622 mV",
       "Rated   lit 99.6%, ghost 0.9%, contrast 9.62:1",
@@ -379,7 +384,7 @@ test "rate needs only a design" with scenarios {
 
 test "a rating with a sagging battery" with scenarios {
   with_tool(() => {
-    expect rating_of(digit_row(8, "pins 18"), " --sag 10 --ghost 25 --want 5.48") == [
+    expect rate(digit_row(8, "pins 18"), "--sag 10 --ghost 25 --want 5.48").lines() == [
       "Wiring  56 shapes on 4 rows and 14 columns, using 18 pins",
       "Scan    1/4 duty and 1/3 bias, from 3294 mV",
       "Rated   lit 71.1%, ghost 9.4%, contrast 2.74:1",
@@ -400,7 +405,7 @@ test "a rating with a sagging battery" with scenarios {
 test "a rating on other pins and another supply" with scenarios {
   with_tool(() => {
     plan = digit_row(2, "pins 20\ncrystal 900 2400\nlag 30\nsupply 3000")
-    expect rating_of(plan, " --pins 8 --supply 4901 --sag 20 --ghost 0 --want 9.6") == [
+    expect rate(plan, "--pins 8 --supply 4901 --sag 20 --ghost 0 --want 9.6").lines() == [
       "Wiring  14 shapes on 3 rows and 5 columns, using 8 pins",
       "Scan    1/3 duty and 1/3 bias, from 4899 mV",
       "Rated   lit 93.7%, ghost 91.3%, contrast 1.77:1",
@@ -427,7 +432,7 @@ test "a rating covers pictures that the conditions rule out" with scenarios {
       shape nor dot 35 10 | lives = 8
       lag 20
       """
-    expect rating_of(plan, " --want 10") == [
+    expect rate(plan, "--want 10").lines() == [
       "Wiring  4 shapes on 2 rows and 2 columns, using 4 pins",
       "Scan    1/2 duty and 1/2 bias, from 2622 mV",
       "Rated   lit 94.2%, ghost 7.8%, contrast 6.11:1",
@@ -442,25 +447,24 @@ test "a rating covers pictures that the conditions rule out" with scenarios {
 
 test "a run that shows every picture has the rating's figures in its second row" with scenarios {
   with_tool(() => {
-    options = " --supply {each(0, 2401, 3000, 4500)}"
-    rated = rating_of(counter + "lag {each(0, 10, 49)}", options)[2]
-    write_file("presses", every_picture)
-    report = run_command("play game presses{options}").stdout
-    cells = shape_cells(report)[1]
-    expect cells[0] == "s1"
-    expect rated == "Rated   lit {cells[4]}, ghost {cells[6]}, contrast {cells[7]}"
+    options = "--supply {each(0, 2401, 3000, 4500)}"
+    plan = counter + "lag {each(0, 10, 49)}"
+    row = play(plan, every_picture, options).rows()[1]
+    expect row["shape"] == "s1"
+    expect rate(plan, options).line("Rated")
+      == "Rated   lit {row["lit"]}, ghost {row["ghost"]}, contrast {row["contrast"]}"
   })
 }
 
 test "a sag starts from the supply as it's rounded" with scenarios {
   with_tool(() => {
     plan = digit_row(8, "pins 18\ncrystal 10 60")
-    expect rating_of(plan, " --supply 101 --sag 3") == rating_of(plan, " --supply 99 --sag 3")
-    expect rating_of(plan, " --supply 98 --sag 3") == rating_of(plan, " --supply 96 --sag 3")
+    expect rate(plan, "--supply 101 --sag 3") == rate(plan, "--supply 99 --sag 3")
+    expect rate(plan, "--supply 98 --sag 3") == rate(plan, "--supply 96 --sag 3")
 
     // 96% of 99 mV rounds down to 93, where 96% of 101 would round down to 96.
     lit_at = ["101 --sag 4", "93", "96"].map(supply => {
-      "{rating_of(plan, " --supply {supply}")[2].cut(',').0}"
+      "{rate(plan, "--supply {supply}").line("Rated").cut(',').0}"
     })
 
     expect lit_at[0] == lit_at[1] and lit_at[0] != lit_at[2]
@@ -475,31 +479,31 @@ test "Fewest names the first line with at least the wanted contrast" with scenar
       ("5.49", "22 pins, from 3498 mV"),
       ("10.00", "57 pins, from 2312 mV"),
     )
-    expect rating_of(digit_row(8, "pins 18"), " --sag 10 --ghost 25 --want {want}")[3]
-      == "Fewest  {fewest}"
+    rated = rate(digit_row(8, "pins 18"), "--sag 10 --ghost 25 --want {want}")
+    expect rated.summary_after("Rated") == ["Fewest  {fewest}"]
   })
 }
 
 test "the table is the same whatever pins and supply are given" with scenarios {
   with_tool(() => {
     (settings, options) =
-      each(("pins 99\nsupply 1", ""), ("pins 2", " --pins 15"), ("pins 18", " --supply 65535"))
-    expect rating_of(digit_row(8, settings), "{options} --sag 5")[3..]
-      == rating_of(digit_row(8, "pins 18"), " --sag 5")[3..]
+      each(("pins 99\nsupply 1", ""), ("pins 2", "--pins 15"), ("pins 18", "--supply 65535"))
+    expect rate(digit_row(8, settings), "{options} --sag 5").lines_after("Rated")
+      == rate(digit_row(8, "pins 18"), "--sag 5").lines_after("Rated")
   })
 }
 
 test "each line of the table is rated the same when it's asked for" with scenarios {
   with_tool(() => {
     plan = digit_row(8, "pins 18\ncrystal 900 2400\nlag 30")
-    options = each(" --sag 0 --ghost 100", " --sag 7 --ghost 40", " --sag 50 --ghost 0")
-    for line in rating_of(plan, options)[5..] {
-      [pins, rows, columns, supply, lit, ghost, contrast] =
-        line.words().list() else panic("7 cells")
-      summary = rating_of(plan, "{options} --pins {pins} --supply {supply}")
-      expect summary[0].contains("on {rows} row") and summary[0].contains("and {columns} columns")
-      expect summary[1].ends_with("from {supply} mV")
-      expect summary[2] == "Rated   lit {lit}, ghost {ghost}, contrast {contrast}"
+    options = each("--sag 0 --ghost 100", "--sag 7 --ghost 40", "--sag 50 --ghost 0")
+    for row in rate(plan, options).rows() {
+      rated = rate(plan, "{options} --pins {row["pins"]} --supply {row["supply mV"]}")
+      expect rated.line("Wiring").contains("on {row["rows"]} row")
+      expect rated.line("Wiring").contains("and {row["columns"]} columns")
+      expect rated.line("Scan").ends_with("from {row["supply mV"]} mV")
+      expect rated.line("Rated")
+        == "Rated   lit {row["lit"]}, ghost {row["ghost"]}, contrast {row["contrast"]}"
     }
   })
 }
@@ -607,8 +611,6 @@ test "a spare is scanned as unlit, and has no line in the report" with scenarios
       spare
       shape e dot 45 9 | n has 1
       """
-    write_file("game", plan)
-    write_file("presses", "120 tap\n220 tap\n1600 end\n")
     expected = """
       Game    1 catch and 1 miss in 1600 ms: score 1, 2 lives left
       State   02 01 00 01 00 01 05 10 00 00 00 00 00 00 00 00
@@ -625,7 +627,7 @@ test "a spare is scanned as unlit, and has no line in the report" with scenarios
       e      R2   C3        1966   99.6%       879   0.0%    9.69:1    98.2%       200
 
       """
-    expect run_command("play game presses") == CommandResult { stdout: expected }
+    expect play(plan, "120 tap\n220 tap\n1600 end\n").text == expected
   })
 }
 
@@ -645,7 +647,7 @@ test "spares aren't drawn, and don't move what is" with scenarios {
 
 test "spares count in every wiring of the table" with scenarios {
   with_tool(() => {
-    expect rating_of(spared_digits, " --sag 5 --want 6") == [
+    expect rate(spared_digits, "--sag 5 --want 6").lines() == [
       "Wiring  14 shapes and 2 spares on 4 rows and 4 columns, using 8 pins",
       "Scan    1/4 duty and 1/3 bias, from 3294 mV",
       "Rated   lit 82.8%, ghost 9.4%, contrast 3.77:1",
@@ -669,16 +671,16 @@ test "with spares, a rating is still the worst of a run that shows every picture
       plan = plan.replace("shape s{at}", "spare\n".repeat(gap) + "shape s{at}")
     }
 
-    options = " --pins 6 --supply 2600"
-    rated = rating_of(plan, options)
-    expect rated[0].contains("on 2 rows")
-    write_file("presses", every_picture)
-    report = run_command("play game presses{options}").stdout
-    lines = shape_cells(report)
-    lit = (lines.min_by(cells => cells[3].to_int() else 0) else panic("a shape"))[4]
-    ghost = (lines.max_by(cells => cells[5].to_int() else 0) else panic("a shape"))[6]
-    contrast = report.lines()[4].words().last() else panic("the Worst line")
-    expect rated[2] == "Rated   lit {lit}, ghost {ghost}, contrast {contrast}"
+    options = "--pins 6 --supply 2600"
+    rated = rate(plan, options)
+    expect rated.line("Wiring").contains("on 2 rows")
+    played = play(plan, every_picture, options)
+    rows = played.rows()
+    lit = (rows.min_by(row => row["lit mV"].to_int() else 0) else panic("a shape"))["lit"]
+    ghost = (rows.max_by(row => row["ghost mV"].to_int() else 0) else panic("a shape"))["ghost"]
+    worst = played.line("Worst")
+    contrast = worst.words().last() else panic("a contrast ends the line")
+    expect rated.line("Rated") == "Rated   lit {lit}, ghost {ghost}, contrast {contrast}"
   })
 }
 
@@ -733,8 +735,6 @@ test "Ghost names the darkest ghost, even of a shape that's never lit" with scen
       shape hand dot 25 10 | a has 1
       shape logo dot 35 10
       """
-    write_file("game", plan)
-    write_file("presses", "3000 end")
     expected = """
       Game    0 catches and 0 misses in 3000 ms: score 0, 3 lives left
       State   03 00 00 01 00 01 19 06 00 00 00 00 00 00 00 00
@@ -750,7 +750,7 @@ test "Ghost names the darkest ghost, even of a shape that's never lit" with scen
       logo   R2   C2        1734  82.5%         -      -         -   100.0%         0
 
       """
-    expect run_command("play game presses") == CommandResult { stdout: expected }
+    expect play(plan, "3000 end").text == expected
   })
 }
 
@@ -767,13 +767,14 @@ test "Faint ends the summary of Drip on a slow crystal, and not on its own" with
 test "a run that ends too soon has a Faint line, and one with nothing unlit has no Ghost"
     with scenarios {
   with_tool(() => {
-    expect report_of("art dot\nline 5 0 0\nshape logo dot 10 10", "20 end")[4..] == [
-      "Worst   unknown, as no shape was both lit and unlit",
-      "Faint   logo, which reached 55.5% and not 100.0%",
-      "",
-      "shape  row  column  lit mV     lit  ghost mV  ghost  contrast  reached  trail ms",
-      "logo   R1   C1        2885  100.0%         -      -         -    55.5%         0",
-    ]
+    expect play(tiny("art dot\nline 5 0 0\nshape logo dot 10 10"), "20 end").lines_from("Worst")
+      == [
+        "Worst   unknown, as no shape was both lit and unlit",
+        "Faint   logo, which reached 55.5% and not 100.0%",
+        "",
+        "shape  row  column  lit mV     lit  ghost mV  ghost  contrast  reached  trail ms",
+        "logo   R1   C1        2885  100.0%         -      -         -    55.5%         0",
+      ]
   })
 }
 
@@ -785,17 +786,19 @@ test "the first shape wins a tie for Ghost or Faint" with scenarios {
       shape brief dot 25 10 | a = 2
       shape twin dot 35 10 | a = 1
       """
-    expect report_of("rise 1000\npace 10\n{dot}{shapes}", "1200 end", " --pins 5")[4..] == [
-      "Worst   long, with a contrast of 10.00:1",
-      "Ghost   never, at 0.0%",
-      "Faint   brief, which reached 18.0% and not 100.0%",
-      "",
-      "shape  row  column  lit mV     lit  ghost mV  ghost  contrast  reached  trail ms",
-      "never  R1   C1           -       -       474   0.0%         -     0.0%         0",
-      "long   R1   C2        2885  100.0%       474   0.0%   10.00:1    44.9%       160",
-      "brief  R1   C3        2885  100.0%       474   0.0%   10.00:1    18.0%        60",
-      "twin   R1   C4        2885  100.0%       474   0.0%   10.00:1    18.0%        60",
-    ]
+    expect play(tiny("rise 1000\npace 10\n{dot}{shapes}"), "1200 end", "--pins 5")
+        .lines_from("Worst")
+      == [
+        "Worst   long, with a contrast of 10.00:1",
+        "Ghost   never, at 0.0%",
+        "Faint   brief, which reached 18.0% and not 100.0%",
+        "",
+        "shape  row  column  lit mV     lit  ghost mV  ghost  contrast  reached  trail ms",
+        "never  R1   C1           -       -       474   0.0%         -     0.0%         0",
+        "long   R1   C2        2885  100.0%       474   0.0%   10.00:1    44.9%       160",
+        "brief  R1   C3        2885  100.0%       474   0.0%   10.00:1    18.0%        60",
+        "twin   R1   C4        2885  100.0%       474   0.0%   10.00:1    18.0%        60",
+      ]
   })
 }
 
@@ -805,8 +808,8 @@ test "a shape is faint at 10.1 points short, and not at 10.0" with scenarios {
       ("rise 60\npace 8", "90.0%", ""),
       ("rise 43\npace 6", "89.9%", "Faint   blink, which reached 89.9% and not 100.0%\n"),
     )
-    lines = report_of("{settings}\n{dot}shape blink dot 10 10 | a = 1", "1000 end")
-    expect lines[5..].join("\n") == """
+    printed = play(tiny("{settings}\n{dot}shape blink dot 10 10 | a = 1"), "1000 end")
+    expect printed.lines_after("Worst").join("\n") == """
       Ghost   blink, at 0.0%
       {faint}
       shape  row  column  lit mV     lit  ghost mV  ghost  contrast  reached  trail ms
@@ -817,9 +820,10 @@ test "a shape is faint at 10.1 points short, and not at 10.0" with scenarios {
 
 test "a game that keeps speeding up ends with a beat on every tick" with scenarios {
   with_tool(() => {
-    lines = report_of("pace 10\nmove beat | | catch, pace -= 3", "1000 end", " --log")
-    expect lines[..6].map(line => "{line[..7].trim()}").join(" ") == "180 320 400 420 440 460"
-    expect lines[33..] == [
+    printed = play(tiny("pace 10\nmove beat | | catch, pace -= 3"), "1000 end", "--log")
+    beats_ms = printed.lines_before("Game").map(line => "{line.cut_text(" ms").0.trim()}")
+    expect beats_ms.size == 33 and beats_ms[..6].join(" ") == "180 320 400 420 440 460"
+    expect printed.lines_from("Game") == [
       "Game    33 catches and 0 misses in 1000 ms: score 33, 3 lives left",
       "State   03 21 00 01 00 00 00 00 00 00 00 00 00 00 00 00",
       "Wiring  0 shapes on 1 row and 0 columns, using 1 pin",
@@ -847,7 +851,7 @@ test "later actions see a pace that has stopped at an end" with scenarios {
       move go | | pace = 0, pace <<= 255, zero = pace
       move go | | pace = 127, pace <<= 1, exact = pace
       """
-    expect report_of(rules, "100 go\n200 end")[1]
+    expect play(tiny(rules), "100 go\n200 end").line("State")
       == "State   03 00 00 01 00 0b fe ff ff ff 00 fe 00 00 00 00"
   })
 }
@@ -861,7 +865,7 @@ test "the designer's own cells wrap" with scenarios {
       cell bits 129
       move go | | down -= 3, up += 100, bits <<= 1
       """
-    expect report_of(rules, "100 go\n200 end")[1]
+    expect play(tiny(rules), "100 go\n200 end").line("State")
       == "State   03 00 00 01 00 0b 19 fe 2c 02 00 00 00 00 00 00"
   })
 }

@@ -1,4 +1,5 @@
 import ./glass { Optics }
+import ./printout { Printout }
 import ./sample_designs { crowd }
 
 // On the usual curve, these voltages are 0%, 15.62%, 50%, 84.37% and 100% dark.
@@ -9,15 +10,15 @@ const always_lit = Reading { weakest_lit_mv: 1000 }
 const never_lit = Reading { strongest_unlit_mv: 2000 }
 
 // The shapes are named s0, s1 and so on.
-fn report_lines(readings: [Reading]) -> List<Text> {
+fn report_on(readings: [Reading]) -> Printout {
   plan = design.parse(crowd(readings.size, 9))
   glass = Glass.new(wiring.assign(plan.layout, plan.pins), Optics {})
-  contrast_report(plan.shapes, glass, readings).lines().map(line => "{line}")
+  Printout { text: contrast_report(plan.shapes, glass, readings) }
 }
 
-fn verdict(readings: [Reading]) -> Text { report_lines(readings)[2] }
+fn worst_of(readings: [Reading]) -> Text { report_on(readings).line("Worst") }
 
-test verdict {
+test worst_of {
   [faint, murky, sharp]          => "Worst   s0, with a contrast of 1.81:1"
   [sharp, faint, murky]          => "Worst   s1, with a contrast of 1.81:1"
   [sharp, never_lit, murky]      => "Worst   s2, with a contrast of 3.57:1"
@@ -29,7 +30,7 @@ test verdict {
 
 test "each shape's line has its own readings" {
   trailing = Reading { ..murky, darkest: 8209, longest_trail_ticks: 7 }
-  expect report_lines([trailing, faint, always_lit, never_lit])[3..] == [
+  expect report_on([trailing, faint, always_lit, never_lit]).lines_after("Worst") == [
     "Ghost   s3, at 100.0%",
     "Faint   s1, which reached 0.0% and not 50.0%",
     "",
@@ -41,7 +42,7 @@ test "each shape's line has its own readings" {
   ]
 }
 
-expect report_lines([sharp])[1] == "Scan    1/1 duty and 1/2 bias, from 3000 mV"
+expect report_on([sharp]).line("Scan") == "Scan    1/1 duty and 1/2 bias, from 3000 mV"
 
 test "the score is the state's, which rolls over while the catches go on" {
   expect game_summary(5, Tally { catches: 10_000 }, State.new(1, 1, 1)).lines()[0]
@@ -73,10 +74,10 @@ fn figure(cell: Str) -> Int {
 }
 
 // Works out the lines after `Worst` as a reader would, from the shapes' printed lines alone.
-fn plain_summary(shape_lines: [Text]) -> List<Text> {
+fn plain_summary(rows: [Map<Text, Text>]) -> List<Text> {
   var of_ghost = "", darkest = -1, of_faint = "", widest = figure("10.0%")
-  for line in shape_lines {
-    [name, _, _, _, lit, _, ghost, _, reached, _] = line.words().list() else panic("10 cells")
+  for row in rows {
+    (name, lit, ghost, reached) = (row["shape"], row["lit"], row["ghost"], row["reached"])
     if ghost != "-" and figure(ghost) > darkest {
       darkest = figure(ghost)
       of_ghost = "Ghost   {name}, at {ghost}"
@@ -92,7 +93,6 @@ fn plain_summary(shape_lines: [Text]) -> List<Text> {
 }
 
 test "the summary has the worst of what the shapes' lines show" (shapes: DrawnShapes) {
-  lines = report_lines(shapes.map(shape => shape.reading()))
-  blank = lines.find("") else panic("a blank line ends the summary")
-  expect lines[3..blank] == plain_summary(lines[blank + 2..])
+  printed = report_on(shapes.map(shape => shape.reading()))
+  expect printed.summary_after("Worst") == plain_summary(printed.rows())
 }

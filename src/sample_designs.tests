@@ -44,6 +44,9 @@ pub const counter = """
 // These presses run `counter` for just over its 16 beats.
 pub const every_picture = "3400 end"
 
+// Gives some rules a small screen and the fewest pins.
+pub fn tiny(rules: Str) -> Text { "screen 20 20\npins 2\n{rules}" }
+
 // The shapes are named s0, s1 and so on.
 pub fn crowd(shapes: Int, pins: Int) -> Text {
   lines = List.filled_by(shapes, at => "shape s{at} nothing 0 0\n")
