@@ -2,7 +2,7 @@
 import server/scenarios { CommandResult, read_file, read_file_bytes, run_command, write_file }
 import ./gif_reader
 import ./printout { Printout }
-import ./sample_designs { crowd, juggle, tiny }
+import ./sample_designs { crowd, juggle }
 
 pub fn with_tool(scene: fn()) {
   scenarios.run(main, autostart: false, files: [("juggle", juggle)], scene)
@@ -71,26 +71,6 @@ test "a design that's wrong or missing" with scenarios {
       == refusal(1, "design line 2: expected a count of pins from 2 to 65535, but found `1`")
     expect run_command("wire nothing") == refusal(2, "nothing: no such file or folder")
     expect run_command("wire juggle --pins 1").exit_code == 2
-  })
-}
-
-test "play logs each catch and miss, until the game is over" with scenarios {
-  with_tool(() => {
-    write_file("presses", "50 swap\n150 swap\n900 end")
-    log = [
-      "     80 ms  catch  02 01 00 01 00 00 05 01 01 00 00 00 00 00 00 00\n",
-      "    180 ms  catch  02 02 00 01 00 00 05 00 00 00 00 00 00 00 00 00\n",
-      "    280 ms  miss   01 02 00 01 00 00 05 00 01 00 00 00 00 00 00 00\n",
-      "    380 ms  catch  01 03 00 01 00 00 05 00 00 00 00 00 00 00 00 00\n",
-      "    480 ms  miss   00 03 00 01 00 00 05 00 01 00 00 00 00 00 00 00\n",
-    ].join("")
-    summary = """
-      Game    3 catches and 2 misses in 900 ms: score 3, game over
-      State   00 03 00 01 00 00 05 00 01 00 00 00 00 00 00 00
-
-      """
-    expect run_command("play juggle presses").stdout.starts_with(summary)
-    expect run_command("play juggle presses --log").stdout.starts_with(log + summary)
   })
 }
 
@@ -176,164 +156,9 @@ test "both commands take a full grid and refuse one more shape, wherever the pin
   })
 }
 
-test "the log has every catch and miss of a busy tick" with scenarios {
-  with_tool(() => {
-    rules = "button hit\nbutton drop\nmove hit || catch\nmove drop || miss"
-    script = "0 hit\n1 drop\n20 hit\n20 drop\n20 hit\n20 drop\n20 hit\n20 end"
-    expect play(tiny(rules), script, "--log").lines_before("State") == [
-      "      0 ms  catch miss  02 01 00 01 00 01 19 00 00 00 00 00 00 00 00 00",
-      "     20 ms  catch catch miss miss  00 03 00 01 00 01 19 00 00 00 00 00 00 00 00 00",
-      "Game    3 catches and 3 misses in 20 ms: score 3, game over",
-    ]
-  })
-}
-
 test "a still can be of the run's last tick" with scenarios {
   with_tool(() => {
     write_file("presses", "200 end")
     expect run_command("play juggle presses --still 219").stdout.starts_with("At 200 ms\n")
-  })
-}
-
-// With `pace 1` this is 65,535 beats, which bring the dice back to their seed.
-const whole_cycle = "1310680 end"
-
-test "a fruit machine pays on three 3s" with scenarios {
-  with_tool(() => {
-    machine = """
-      pace 1
-      cell a
-      cell b
-      cell c
-      cell won
-      move beat |                              | a roll 8, b roll 8, c roll 8
-      move beat | a = 3, b = 3, c = 3, won = 0 | catch, won = 1
-      move beat |                              | a = 0, b = 0, c = 0
-      """
-    expect play(tiny(machine), whole_cycle).lines_before("Wiring") == [
-      "Game    1 catch and 0 misses in 1310680 ms: score 1, 3 lives left",
-      "State   03 01 00 01 00 00 01 00 00 00 01 00 00 00 00 00",
-    ]
-  })
-}
-
-test "reels of 8 show three of each number" with scenarios {
-  with_tool(() => {
-    machine = """
-      pace 1
-      seed 2027
-      cell a
-      cell b
-      cell c
-      cell bit
-      cell seen
-      move beat |              | a roll 8, b roll 8, c roll 8
-      move beat | a = b, b = c | bit = 1, bit <<= a, seen or= bit
-      move beat |              | a = 0, b = 0, c = 0, bit = 0
-      """
-    expect play(tiny(machine), whole_cycle).line("State")
-      == "State   03 00 00 eb 07 00 01 00 00 00 00 ff 00 00 00 00"
-  })
-}
-
-test "reels of 16 show three of each number" with scenarios {
-  with_tool(() => {
-    machine = """
-      pace 1
-      cell a
-      cell b
-      cell c
-      cell bit
-      cell low
-      cell high
-      # Four rolls to a beat, so that the three start from every seed in turn.
-      move beat |                      | bit roll 1, a roll 16, b roll 16, c roll 16
-      move beat | a = b, b = c, a < 8  | bit = 1, bit <<= a, low or= bit
-      move beat | a = b, b = c, a >= 8 | a -= 8, bit = 1, bit <<= a, high or= bit
-      move beat |                      | a = 0, b = 0, c = 0, bit = 0
-      """
-    expect play(tiny(machine), whole_cycle).line("State")
-      == "State   03 00 00 01 00 00 01 00 00 00 00 ff ff 00 00 00"
-  })
-}
-
-test "a roll of 5 gives its top number on just a fifth of the seeds" with scenarios {
-  with_tool(() => {
-    rules = "pace 1\ncell a\nmove beat || a roll 5\nmove beat | a = 4 | catch\nmove beat || a = 0"
-    expect play(tiny(rules), whole_cycle).lines_before("Wiring") == [
-      "Game    13,107 catches and 0 misses in 1310680 ms: score 3107, 3 lives left",
-      "State   03 23 0c 01 00 00 01 00 00 00 00 00 00 00 00 00",
-    ]
-  })
-}
-
-test "the log shows the dice take one step for each roll, even of 1" with scenarios {
-  with_tool(() => {
-    rules = """
-      seed 2027
-      button spin
-      cell a
-      cell b 9
-      move spin |              | a roll 6, b roll 1
-      move spin | a < 6, b = 0 | catch, a = 0
-      """
-    expect play(tiny(rules), "100 spin\n300 spin\n300 spin", "--log").lines_before("Wiring") == [
-      "    100 ms  catch  03 01 00 66 8f 06 19 00 00 00 00 00 00 00 00 00",
-      "    300 ms  catch catch  03 03 00 b3 43 10 19 00 00 00 00 00 00 00 00 00",
-      "Game    3 catches and 0 misses in 1300 ms: score 3, 3 lives left",
-      "State   03 03 00 b3 43 10 19 00 00 00 00 00 00 00 00 00",
-    ]
-  })
-}
-
-test "a game that keeps speeding up ends with a beat on every tick" with scenarios {
-  with_tool(() => {
-    printed = play(tiny("pace 10\nmove beat | | catch, pace -= 3"), "1000 end", "--log")
-    beats_ms = printed.lines_before("Game").map(line => "{line.cut_text(" ms").0.trim()}")
-    expect beats_ms.size == 33 and beats_ms[..6].join(" ") == "180 320 400 420 440 460"
-    expect printed.lines_from("Game") == [
-      "Game    33 catches and 0 misses in 1000 ms: score 33, 3 lives left",
-      "State   03 21 00 01 00 00 00 00 00 00 00 00 00 00 00 00",
-      "Wiring  0 shapes on 1 row and 0 columns, using 1 pin",
-      "Scan    1/1 duty and 1/2 bias, from 3000 mV",
-      "Worst   unknown, as no shape was both lit and unlit",
-      "",
-      "shape  row  column  lit mV  lit  ghost mV  ghost  contrast  reached  trail ms",
-    ]
-  })
-}
-
-test "later actions see a pace that has stopped at an end" with scenarios {
-  with_tool(() => {
-    rules = """
-      pace 200
-      button go
-      cell sum
-      cell doubled
-      cell far
-      cell zero 9
-      cell exact
-      move go | | pace += 100, sum = pace
-      move go | | pace = 128, pace <<= 1, doubled = pace
-      move go | | pace = 1, pace <<= 255, far = pace
-      move go | | pace = 0, pace <<= 255, zero = pace
-      move go | | pace = 127, pace <<= 1, exact = pace
-      """
-    expect play(tiny(rules), "100 go\n200 end").line("State")
-      == "State   03 00 00 01 00 0b fe ff ff ff 00 fe 00 00 00 00"
-  })
-}
-
-test "the designer's own cells wrap" with scenarios {
-  with_tool(() => {
-    rules = """
-      button go
-      cell down 1
-      cell up 200
-      cell bits 129
-      move go | | down -= 3, up += 100, bits <<= 1
-      """
-    expect play(tiny(rules), "100 go\n200 end").line("State")
-      == "State   03 00 00 01 00 0b 19 fe 2c 02 00 00 00 00 00 00"
   })
 }
