@@ -52,10 +52,29 @@ test "a design that's wrong or missing" with scenarios {
   })
 }
 
+test "a tenth cell is refused" with scenarios {
+  with_tool(() => {
+    cells = List.filled_by(10, at => "cell c{at}\n")
+    write_file("bad", "screen 9 9\npins 2\n" + cells.join(""))
+    expect run_command("wire bad")
+      == refusal(1, "design line 12: the state's sixteen bytes have room for only 9 cells")
+  })
+}
+
 test "presses that are wrong" with scenarios {
   with_tool(() => {
     write_file("presses", "50 jump")
     expect run_command("play juggle presses")
       == refusal(1, "presses line 1: expected one of the design's buttons, but found `jump`")
+  })
+}
+
+test "presses that are out of order" with scenarios {
+  with_tool(() => {
+    write_file("game", "screen 9 9\npins 2\nbutton go\n")
+    write_file("presses", "100 go\n99 go\n")
+    message =
+      "presses line 2: expected a time in milliseconds from 100 to 4294967295, but found `99`"
+    expect run_command("play game presses") == refusal(1, message)
   })
 }

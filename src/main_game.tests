@@ -35,6 +35,79 @@ test "the log has every catch and miss of a busy tick" with scenarios {
   })
 }
 
+test "the last life ends the game partway through a move, and the glass is still scanned"
+    with scenarios {
+  with_tool(() => {
+    plan = """
+      screen 20 20
+      pins 3
+      lives 2
+      pace 5
+      button tap
+      cell n
+      move tap | | catch
+      move beat | | catch, miss, n += 1
+      art dot
+        line 5 0 0
+      shape alive dot 5 9 | lives > 0
+      shape over dot 15 9 | lives = 0
+      """
+    expected = """
+           80 ms  catch miss  01 01 00 01 00 00 05 01 00 00 00 00 00 00 00 00
+          180 ms  catch miss  00 02 00 01 00 00 05 01 00 00 00 00 00 00 00 00
+      Game    2 catches and 2 misses in 1000 ms: score 2, game over
+      State   00 02 00 01 00 00 05 01 00 00 00 00 00 00 00 00
+      Wiring  2 shapes on 1 row and 2 columns, using 3 pins
+      Scan    1/1 duty and 1/2 bias, from 3000 mV
+      Worst   alive, with a contrast of 10.00:1
+      Ghost   alive, at 0.0%
+
+      shape  row  column  lit mV     lit  ghost mV  ghost  contrast  reached  trail ms
+      alive  R1   C1        2885  100.0%       474   0.0%   10.00:1    97.4%       240
+      over   R1   C2        2885  100.0%       474   0.0%   10.00:1   100.0%         0
+
+      """
+    expect play(plan, "400 tap\n1000 end\n", "--log").text == expected
+  })
+}
+
+test "a press on the beat's own tick is in time, in files whose lines end with CR LF and CR"
+    with scenarios {
+  with_tool(() => {
+    plan = """
+      screen 20 20
+      pins 2
+      button up
+      cell hand
+      move up | | hand = 1
+      move beat | hand = 1 | catch, hand = 0, stop # in time
+      move beat | | miss
+      art dot
+        line 5 0 0
+      shape hand dot 9 9 | hand = 1
+
+      """
+    script = "# just in time, then late\r499 up\r1000 up\r"
+    expected = """
+          480 ms  catch  03 01 00 01 00 00 19 00 00 00 00 00 00 00 00 00
+          980 ms  miss   02 01 00 01 00 00 19 00 00 00 00 00 00 00 00 00
+         1480 ms  catch  02 02 00 01 00 00 19 00 00 00 00 00 00 00 00 00
+         1980 ms  miss   01 02 00 01 00 00 19 00 00 00 00 00 00 00 00 00
+      Game    2 catches and 2 misses in 2000 ms: score 2, 1 life left
+      State   01 02 00 01 00 01 19 00 00 00 00 00 00 00 00 00
+      Wiring  1 shape on 1 row and 1 column, using 2 pins
+      Scan    1/1 duty and 1/2 bias, from 3000 mV
+      Worst   hand, with a contrast of 10.00:1
+      Ghost   hand, at 0.0%
+
+      shape  row  column  lit mV     lit  ghost mV  ghost  contrast  reached  trail ms
+      hand   R1   C1        2885  100.0%       474   0.0%   10.00:1   100.0%       240
+
+      """
+    expect play(plan.replace("\n", "\r\n"), script, "--log").text == expected
+  })
+}
+
 test "a game that keeps speeding up ends with a beat on every tick" with scenarios {
   with_tool(() => {
     printed = play(tiny("pace 10\nmove beat | | catch, pace -= 3"), "1000 end", "--log")

@@ -35,6 +35,32 @@ test "play reports each shape's contrast" with scenarios {
   })
 }
 
+test "a digit that counts past 9 goes blank, and each of its seven shapes has a line"
+    with scenarios {
+  with_tool(() => {
+    plan = "screen 30 40\npins 20\ncell n 9\nmove beat | | n += 1\ndigit d n 5 5 24\n"
+    expected = """
+      Game    0 catches and 0 misses in 1500 ms: score 0, 3 lives left
+      State   03 00 00 01 00 01 19 0c 00 00 00 00 00 00 00 00
+      Wiring  7 shapes on 2 rows and 4 columns, using 6 pins
+      Scan    1/2 duty and 1/2 bias, from 2622 mV
+      Worst   d.f, with a contrast of 9.69:1
+      Ghost   d.a, at 0.0%
+
+      shape  row  column  lit mV     lit  ghost mV  ghost  contrast  reached  trail ms
+      d.a    R1   C1        2009  100.0%       972   0.0%   10.00:1   100.0%       240
+      d.b    R2   C1        2052  100.0%       879   0.0%   10.00:1   100.0%       240
+      d.c    R1   C2        2009  100.0%       972   0.0%   10.00:1   100.0%       240
+      d.d    R2   C2        2052  100.0%       879   0.0%   10.00:1   100.0%       240
+      d.e    R1   C3           -       -       972   0.0%         -     0.0%         0
+      d.f    R2   C3        1966   99.6%       879   0.0%    9.69:1    99.6%       240
+      d.g    R1   C4        2009  100.0%       972   0.0%   10.00:1   100.0%       240
+
+      """
+    expect play(plan, "1500 end\n", "--pins 6").text == expected
+  })
+}
+
 test "--supply takes the place of the design's or the trimmed supply" with scenarios {
   with_tool(() => {
     write_file("game", counter + each("supply 9000", ""))

@@ -19,6 +19,24 @@ test "wire prints each shape at its crossing" with scenarios {
   })
 }
 
+test "a digit's shapes run on into the next column" with scenarios {
+  with_tool(() => {
+    write_file("digits", "screen 60 40\npins 2\ndigit tens tens 5 5 24\ndigit ones ones 25 5 24\n")
+    chart = """
+      14 shapes on 3 rows and 5 columns, using 8 pins
+
+          R1      R2      R3
+      C1  tens.a  tens.b  tens.c
+      C2  tens.d  tens.e  tens.f
+      C3  tens.g  ones.a  ones.b
+      C4  ones.c  ones.d  ones.e
+      C5  ones.f  ones.g  -
+
+      """
+    expect run_command("wire digits --pins 8") == CommandResult { stdout: chart }
+  })
+}
+
 test "the chart and the report give each shape the same crossing, and no other shape has it"
     with scenarios {
   with_tool(() => {
