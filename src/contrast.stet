@@ -1,5 +1,5 @@
 // Measures how well each shape could be told from its ghost during a run.
-import ./crystal { Darkness }
+import ./crystal { Curve, Darkness }
 import ./glass { Glass }
 import ./handheld { Tick }
 
@@ -15,6 +15,15 @@ pub data Reading {
   darkest: Darkness = 0,
   longest_trail_ticks: Int = 0,
 }
+
+// The lightest shade that it headed for while it was lit, or none if it never was.
+pub fn Reading.lit(self, curve: Curve) -> Darkness? { curve.darkness(try @weakest_lit_mv) }
+
+// The darkest shade that it headed for while it was unlit, or none if it never was.
+pub fn Reading.ghost(self, curve: Curve) -> Darkness? { curve.darkness(try @strongest_unlit_mv) }
+
+// Returns none for a shape that was always lit, or never.
+pub fn Reading.worst_ratio(self, curve: Curve) -> Int? { ratio(try @lit(curve), try @ghost(curve)) }
 
 // Each part of the readings has a list of its own, so that a tick updates many shapes at once.
 pub type Meter {

@@ -8,6 +8,7 @@ import ./glass { Glass }
 import ./presses { tick_ms }
 import ./rating { Choice, Rating }
 import ./state { State }
+import ./verdict { Verdict, tenths }
 import ./wiring { Crossing, Wiring }
 
 fn wiring_summary(wires: Wiring) -> Text {
@@ -58,18 +59,11 @@ pub fn game_summary(last_tick: Int, total: Tally, state: State) -> Text {
     """
 }
 
-// Shades are printed in tenths of a percent, and the summary compares them as they're printed.
-fn tenths(darkness: Int) -> Int { darkness / 10 }
+fn tenths_text(shade: Int) -> Text { "{shade / 10}.{shade % 10}%" }
 
-fn percent(darkness: Int) -> Text { "{tenths(darkness) / 10}.{tenths(darkness) % 10}%" }
+fn percent(darkness: Darkness) -> Text { tenths_text(tenths(darkness)) }
 
 fn ratio_text(hundredths: Int) -> Text { "{hundredths / 100}.{(hundredths % 100).zero_pad(2)}:1" }
-
-// Returns none for a shape that was always lit, or never.
-fn worst_ratio(reading: Reading, curve: Curve) -> Int? {
-  lit = curve.darkness(try reading.weakest_lit_mv)
-  contrast.ratio(lit, curve.darkness(try reading.strongest_unlit_mv))
-}
 
 fn reading_cells(name: Str, crossing: Crossing, reading: Reading, curve: Curve) -> List<Text> {
   var cells: List<Text> = [name, "R{crossing.row + 1}", "C{crossing.column + 1}"]
@@ -78,7 +72,7 @@ fn reading_cells(name: Str, crossing: Crossing, reading: Reading, curve: Curve) 
     cells.push(voltage.map(mv => percent(curve.darkness(mv))) else "-")
   }
 
-  cells.push(worst_ratio(reading, curve).map(ratio => ratio_text(ratio)) else "-")
+  cells.push(reading.worst_ratio(curve).map(ratio => ratio_text(ratio)) else "-")
   cells.push(percent(reading.darkest))
   cells.push("{reading.longest_trail_ticks * tick_ms}")
   cells
@@ -88,103 +82,23 @@ const headings: List<Text> = [
   "shape", "row", "column", "lit mV", "lit", "ghost mV", "ghost", "contrast", "reached", "trail ms",
 ]
 
-// Returns the first shape that has the lowest ratio, and that ratio.
-fn worst_shape(ratios: [Int?]) -> (Size, Int)? {
-  claim (result is none) == ratios.all(ratio => ratio is none)
-  claim if result is some((worst, lowest)) {
-    worst < ratios.size and ratios[worst] == lowest and every shape, known in ratios {
-      if known is some(ratio) {
-        if shape < worst { lowest < ratio } else { lowest <= ratio }
-      }
-    }
-  }
+fn worst_line(shapes: [Shape], readings: [Reading], curve: Curve) -> Text {
+  worst = verdict.lowest_contrast(readings, curve)
+    else return "Worst   unknown, as no shape was both lit and unlit\n"
 
-  var worst: (Size, Int)? = none
-  for shape, known in ratios {
-    ratio = known else continue
-    if worst is not some((_, lowest)) or ratio < lowest { worst = (shape, ratio) }
-  }
-
-  worst
-}
-
-// Returns the first shape that has the darkest ghost, and that ghost.
-fn darkest_ghost(readings: [Reading], curve: Curve) -> (Size, Darkness)? {
-  claim if result is some((named, ghost)) {
-    named < readings.size
-      and readings[named].strongest_unlit_mv is some(mv)
-      and ghost == curve.darkness(mv)
-  }
-
-  claim every shape, reading in readings {
-    if reading.strongest_unlit_mv is some(mv) {
-      result is some((named, ghost))
-        and tenths(curve.darkness(mv)) <= tenths(ghost)
-        and if shape < named { tenths(curve.darkness(mv)) < tenths(ghost) }
-    }
-  }
-
-  var darkest: (Size, Darkness)? = none
-  for shape, reading in readings {
-    ghost = curve.darkness(reading.strongest_unlit_mv else continue)
-    if darkest is not some((_, most)) or tenths(ghost) > tenths(most) { darkest = (shape, ghost) }
-  }
-
-  darkest
+  "Worst   {shapes[worst.shape].name}, with a contrast of {ratio_text(worst.figure)}\n"
 }
 
 fn ghost_line(shapes: [Shape], readings: [Reading], curve: Curve) -> Text {
-  (shape, ghost) = darkest_ghost(readings, curve) else return ""
-  "Ghost   {shapes[shape].name}, at {percent(ghost)}\n"
-}
-
-// A shape is faint if it falls short of its lit shade by more than this.
-const faint_margin_tenths = 100
-
-fn shortfall(reading: Reading, lit: Darkness) -> Int { tenths(lit) - tenths(reading.darkest) }
-
-// Of the faint shapes, returns the first that fell furthest short, and its lit shade.
-fn faintest_shape(readings: [Reading], curve: Curve) -> (Size, Darkness)? {
-  claim if result is some((named, lit)) {
-    named < readings.size
-      and readings[named].weakest_lit_mv is some(mv)
-      and lit == curve.darkness(mv)
-      and shortfall(readings[named], lit) > 100
-  }
-
-  claim every shape, reading in readings {
-    if reading.weakest_lit_mv is some(mv) {
-      gap = shortfall(reading, curve.darkness(mv))
-      match result {
-        none => gap <= 100
-        some((named, lit)) if shape < named => gap < shortfall(readings[named], lit)
-        some((named, lit)) => gap <= shortfall(readings[named], lit)
-      }
-    }
-  }
-
-  var faintest: (Size, Darkness)? = none, widest = faint_margin_tenths
-  for shape, reading in readings {
-    invariant widest == match faintest {
-      none => faint_margin_tenths
-      some((named, shade)) => shortfall(readings[named], shade)
-    }
-
-    lit = curve.darkness(reading.weakest_lit_mv else continue)
-    gap = shortfall(reading, lit)
-    if gap > widest {
-      faintest = (shape, lit)
-      widest = gap
-    }
-  }
-
-  faintest
+  ghost = verdict.darkest_ghost(readings, curve) else return ""
+  "Ghost   {shapes[ghost.shape].name}, at {tenths_text(ghost.figure)}\n"
 }
 
 fn faint_line(shapes: [Shape], readings: [Reading], curve: Curve) -> Text {
-  (shape, lit) = faintest_shape(readings, curve) else return ""
-  reached = readings[shape].darkest
-  "Faint   {shapes[shape].name}, which reached {percent(reached)} and not {percent(lit)}\n"
+  Verdict { shape, figure: shortfall } = verdict.faintest_shape(readings, curve) else return ""
+  reached = tenths(readings[shape].darkest)
+  lit = reached + shortfall
+  "Faint   {shapes[shape].name}, which reached {tenths_text(reached)} and not {tenths_text(lit)}\n"
 }
 
 fn glass_summary(glass: Glass) -> Text {
@@ -201,18 +115,11 @@ pub fn contrast_report(shapes: [Shape], glass: Glass, readings: [Reading]) -> Te
     lines.push(reading_cells(shapes[shape].name, glass.wires.crossing(shape), reading, glass.curve))
   }
 
-  verdict = match worst_shape(readings.map(reading => worst_ratio(reading, glass.curve))) {
-    some((shape, ratio)) => "{shapes[shape].name}, with a contrast of {ratio_text(ratio)}"
-    none => "unknown, as no shape was both lit and unlit"
-  }
-
+  verdicts = worst_line(shapes, readings, glass.curve)
+    + ghost_line(shapes, readings, glass.curve)
+    + faint_line(shapes, readings, glass.curve)
   alignments = List.filled_by(headings.size, at => if at < 3 { unicode.Align.left } else { :right })
-  """
-    {glass_summary(glass)}
-    Worst   {verdict}
-    {ghost_line(shapes, readings, glass.curve)}{faint_line(shapes, readings, glass.curve)}
-    {unicode.format_table(lines, alignments)}
-    """
+  "{glass_summary(glass)}\n{verdicts}\n{unicode.format_table(lines, alignments)}"
 }
 
 pub fn rating_summary(glass: Glass, rated: Rating) -> Text {
