@@ -6,9 +6,10 @@ import ./crystal
 import ./design { Design }
 import ./glass { Glass, Optics }
 import ./presses { Script, tick_ms }
-import ./rating { Rater, Sag, Want }
+import ./rating { Rater, Sag }
 import ./report
 import ./session { Session }
+import ./want { Want }
 import ./wiring { Pins, Wiring }
 
 // Wires a pocket game's liquid-crystal shapes to shared pins, and plays it.
@@ -118,7 +119,10 @@ fn rate_design(optics: Optics, wires: Wiring, rate: Rate) -> Text fails Failure 
   glass = Glass.new(wires, optics)
   rated = Rater.new(wires, optics, rate.sag).rate(glass.step_mv)
   choices = rating.choices(wires.layout, optics, rate.sag, u16(rate.ghost * crystal.black / 100))
-  fewest = rate.want.map(want => report.fewest_line(rating.first_to_meet(choices, want))) else ""
+  fewest = rate.want.map(wanted => {
+    report.fewest_line(rating.first_to_meet(choices, wanted.hundredths))
+  }) else ""
+
   "{report.rating_summary(glass, rated)}{fewest}\n{report.choice_table(choices)}"
 }
 

@@ -246,26 +246,6 @@ pub fn choices(
   wiring.choices(layout).map(wires => best_choice(wires, optics, sag, ghost_limit))
 }
 
-// A contrast that a designer wants.
-pub data Want { hundredths: Int } where 100 <= hundredths <= 1000
-
-pub Want is Shown {
-  fn text(self) -> Text { "{@hundredths / 100}.{(@hundredths % 100).zero_pad(2)}" }
-}
-
-// A Decimal would also take 1e1 and 5.370.
-pub Want is FromText {
-  misfit = "must be from 1 to 10, with up to two decimals"
-
-  fn read(text: Str) -> Want? {
-    (whole, after_point) = text.cut('.')
-    decimals = after_point else "0"
-    if whole.is_empty() or not (1 <= decimals.size <= 2) { return none }
-    hundredths = try "{whole}{decimals.pad_end(2, '0')}".parse_digits(10)
-    if 100 <= hundredths <= 1000 { Want { hundredths: Int(hundredths) } } else { none }
-  }
-}
-
-pub fn first_to_meet(choices: [Choice], want: Want) -> Choice? {
-  choices.first_where(choice => choice.rating.contrast >= want.hundredths)
+pub fn first_to_meet(choices: [Choice], wanted_contrast: Int) -> Choice? {
+  choices.first_where(choice => choice.rating.contrast >= wanted_contrast)
 }

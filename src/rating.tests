@@ -181,24 +181,3 @@ test "the highest supply can be the best" {
   expect rater_for(3, 0, Curve { threshold_mv: lit_mv, saturation_mv: lit_mv + 1 }, 0).best_step(0)
     == 0
 }
-
-fn wanted(text: Str) -> Int? { Want.read(text)?.hundredths }
-
-test wanted {
-  "1"     => 100
-  "5.4"   => 540
-  "5.04"  => 504
-  "10.00" => 1000
-}
-
-test "a wanted contrast that's malformed or out of range" {
-  malformed = ["", ".", "5.", ".50", "5.370", "1e1", "5.-1", "5.1.", "5:1", " 5", "+5", "5,5"]
-  for text in malformed { expect wanted(text) is none }
-  for text in ["0", "0.99", "10.01", "11", "99999999999999999999999"] {
-    expect wanted(text) is none
-  }
-}
-
-test "a wanted contrast reads back as it's printed" (want: Want) {
-  expect Want.read("{want}") == want
-}

@@ -63,7 +63,11 @@ fn tenths_text(shade: Int) -> Text { "{shade / 10}.{shade % 10}%" }
 
 fn percent(darkness: Darkness) -> Text { tenths_text(tenths(darkness)) }
 
-fn ratio_text(hundredths: Int) -> Text { "{hundredths / 100}.{(hundredths % 100).zero_pad(2)}:1" }
+pub fn hundredths_text(hundredths: Int) -> Text {
+  "{hundredths / 100}.{(hundredths % 100).zero_pad(2)}"
+}
+
+fn ratio_text(hundredths: Int) -> Text { "{hundredths_text(hundredths)}:1" }
 
 fn reading_cells(name: Str, crossing: Crossing, reading: Reading, curve: Curve) -> List<Text> {
   var cells: List<Text> = [name, "R{crossing.row + 1}", "C{crossing.column + 1}"]
