@@ -27,6 +27,9 @@ pub fn Driver.new(rows: Rows, lag: Lag) -> Driver {
   Driver { rows, bias: if rows > root * (root + 1) { root + 2 } else { root + 1 }, lag }
 }
 
+// The supply is the voltage across a lit shape in its own slot.
+pub fn Driver.supply_mv(self, step_mv: u16) -> Int { Int(step_mv) * @bias }
+
 table Sweep | sign: Int {
   positive  | 1
   negative  | -1

@@ -87,7 +87,7 @@ pub fn Glass.new(wires: Wiring, optics: Optics) -> Glass {
   }
 }
 
-pub fn Glass.supply_mv(self) -> Int { Int(@step_mv) * @driver.bias }
+pub fn Glass.supply_mv(self) -> Int { @driver.supply_mv(@step_mv) }
 
 // Gives the driver a new picture, which it keeps scanning until the next. A column gets the same
 // voltages in each tick until its picture changes, so it's only scanned then.

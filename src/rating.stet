@@ -234,7 +234,7 @@ pub data Choice { wires: Wiring, supply_mv: Int, rating: Rating }
 fn best_choice(wires: Wiring, optics: Optics, sag: Sag, ghost_limit: Darkness) -> Choice {
   rater = Rater.new(wires, optics, sag)
   step_mv = rater.best_step(ghost_limit)
-  Choice { wires, supply_mv: Int(step_mv) * rater.driver.bias, rating: rater.rate(step_mv) }
+  Choice { wires, supply_mv: rater.driver.supply_mv(step_mv), rating: rater.rate(step_mv) }
 }
 
 pub fn choices(
