@@ -4,7 +4,7 @@ import ./wiring { Wiring }
 
 // A narrow curve at a low voltage keeps the plain versions quick, and makes rounding matter.
 type Low = Int where 0 <= it <= 60
-type Step = Int where 0 <= it <= 100
+type SmallStep = Int where 0 <= it <= 100
 data SmallGlass { threshold_mv: Low, span_mv: Low, lag: driver.Lag }
 
 fn SmallGlass.optics(self) -> Optics {
@@ -59,13 +59,13 @@ table SmallWiring | shapes: Size | pins: wiring.Pins {
 test "a rating is the worst of every shape, picture and covered supply" (
   layout: SmallWiring,
   small: SmallGlass,
-  step_mv: Step,
+  step: SmallStep,
   sag: Sag,
 ) {
   wires = wiring.assign(packed(layout.shapes), layout.pins)
   rater = Rater.new(wires, small.optics(), sag)
-  expect rater.rate(u16(step_mv))
-    == plain_rating(wires, small.optics(), step_mv * rater.driver.bias, sag)
+  expect rater.rate(Step(step))
+    == plain_rating(wires, small.optics(), step * rater.driver.bias, sag)
 }
 
 test "so is a rating with spares, wherever they are" {
@@ -88,13 +88,13 @@ fn lonely(order: Str) -> Wiring {
 
 test "where no shape is below another, a rating is still just the worst that happens" (
   small: SmallGlass,
-  step_mv: Step,
+  step: SmallStep,
   sag: Sag,
 ) {
   wires = lonely(each(lonely_orders))
   rater = Rater.new(wires, small.optics(), sag)
-  expect rater.rate(u16(step_mv))
-    == plain_rating(wires, small.optics(), step_mv * rater.driver.bias, sag)
+  expect rater.rate(Step(step))
+    == plain_rating(wires, small.optics(), step * rater.driver.bias, sag)
 }
 
 test "a contrast doesn't pair one shape's lit shade with another's ghost" {
@@ -106,14 +106,13 @@ test "the lowest contrast can be between the ends of the sag" {
   wires = wiring.assign(packed(9), 6)
   optics = SmallGlass { threshold_mv: 10, span_mv: 29, lag: 45 }.optics()
   rater = Rater.new(wires, optics, 10)
-  dips = List.filled_by(60, step_mv => u16(step_mv)).filter(step_mv => {
-    rater.rate(step_mv).contrast
-      < min(rater.contrast(rater.sagged(step_mv)), rater.contrast(step_mv))
+  dips = List.filled_by(60, step => Step(step)).filter(step => {
+    rater.rate(step).contrast < min(rater.contrast(rater.sagged(step)), rater.contrast(step))
   })
 
   expect not dips.is_empty()
-  for step_mv in dips {
-    expect rater.rate(step_mv) == plain_rating(wires, optics, 3 * Int(step_mv), 10)
+  for step in dips {
+    expect rater.rate(step) == plain_rating(wires, optics, 3 * Int(step), 10)
   }
 }
 
@@ -123,17 +122,17 @@ test "the highest step on the most rows" {
 }
 
 // The plain version rates each step in full, up to one that's known to be enough.
-fn plain_best_step(rater: Rater, ghost_limit: Darkness, last_mv: Int) -> u16 {
-  var best_mv = u16(0), best_contrast = 0
-  for step_mv in 0..=last_mv {
-    rated = rater.rate(u16(step_mv))
+fn plain_best_step(rater: Rater, ghost_limit: Darkness, last_step: Int) -> u16 {
+  var best_step = Step(0), best_contrast = 0
+  for step in 0..=last_step {
+    rated = rater.rate(Step(step))
     if rated.ghost <= ghost_limit and rated.contrast > best_contrast {
-      best_mv = u16(step_mv)
+      best_step = Step(step)
       best_contrast = rated.contrast
     }
   }
 
-  best_mv
+  best_step
 }
 
 type FewRows = Int where 2 <= it <= 13
@@ -159,7 +158,7 @@ test "so is the best step where no shape is below another" (
   rater = Rater.new(lonely(each(lonely_orders)), small.optics(), sag)
 
   // A ghost below a spare gets as little as half a step, so it takes longer to go black.
-  expect rater.shade(rater.faintest.ghost_energy, 250) == crystal.black
+  expect rater.shade(rater.palest.ghost_energy, 250) == crystal.black
   expect rater.best_step(ghost_limit) == plain_best_step(rater, ghost_limit, 250)
 }
 
@@ -175,9 +174,10 @@ test "the best step with no sag, of every supply" {
 test "the highest supply can be the best" {
   // With three rows and this curve, 65,535 mV is the first supply to darken a lit shape at all.
   driver = Driver.new(3, 0)
-  lit_mv = u16(driver.rms_mv(driver.worst_energy(true, :shape), 21_845))
-  curve = Curve { threshold_mv: lit_mv - 1, saturation_mv: lit_mv }
+  lit_rms_mv = u16(driver.rms_mv(driver.worst_energy(true, :shape), 21_845))
+  curve = Curve { threshold_mv: lit_rms_mv - 1, saturation_mv: lit_rms_mv }
   expect rater_for(3, 0, curve, 0).best_step(0) == 21_845
-  expect rater_for(3, 0, Curve { threshold_mv: lit_mv, saturation_mv: lit_mv + 1 }, 0).best_step(0)
+  expect rater_for(3, 0, Curve { threshold_mv: lit_rms_mv, saturation_mv: lit_rms_mv + 1 }, 0)
+      .best_step(0)
     == 0
 }
