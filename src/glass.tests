@@ -1,4 +1,4 @@
-import ./layouts { packed, spelled }
+import ./sample_layouts { packed, spelled }
 
 fn four_rows(optics: Optics) -> Glass { Glass.new(wiring.assign(packed(19), 9), optics) }
 

@@ -14,10 +14,7 @@ pub type Layout { pub readonly places: List<Size>, pub readonly size: Size }
       and every place in 0..old @size { @places.has(place) == (old @places).has(place) }
   }
 
-// Starts with this many shapes, and no spares.
-pub fn Layout.new(shapes: Size = 0) -> Layout {
-  Layout { places: List.filled_by(shapes, shape => shape), size: shapes }
-}
+pub fn Layout.new() -> Layout { Layout { places: [], size: 0 } }
 
 pub fn Layout.add_shape(edit self) {
   claim @places == old @places + [old @size] and @size == old @size + 1

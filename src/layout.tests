@@ -1,5 +1,7 @@
 test "a shape takes the first place after the spares before it" {
-  var built = Layout.new(2)
+  var built = Layout.new()
+  built.add_shape()
+  built.add_shape()
   built.add_spares(3)
   built.add_shape()
   built.add_spares(1)

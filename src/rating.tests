@@ -1,5 +1,5 @@
 import ./glass { Glass, Optics }
-import ./layouts { packed, spelled }
+import ./sample_layouts { packed, spelled }
 import ./wiring { Wiring }
 
 // A narrow curve at a low voltage keeps the plain versions quick, and makes rounding matter.

@@ -1,4 +1,4 @@
-import ./layouts { packed, spelled }
+import ./sample_layouts { packed, spelled }
 
 fn split(shapes: Size, pins: Pins, spares: Size = 0) -> (Int, Int) {
   wiring = assign(packed(shapes, spares), pins)

@@ -2,7 +2,8 @@
 import ./layout { Layout }
 
 pub fn packed(shapes: Size, spares_after: Size = 0) -> Frozen<Layout> {
-  var built = Layout.new(shapes)
+  var built = Layout.new()
+  for _ in 0..shapes { built.add_shape() }
   built.add_spares(spares_after)
   Frozen.of(built)
 }
