@@ -1,7 +1,7 @@
 // All of the screen's crystals, wired to the driver.
 import ./crystal { Curve, Darkness, Speed }
 import ./driver { Driver, Lag }
-import ./wiring { Crossing, Wiring }
+import ./wiring { Column, Crossing, Wiring }
 
 // The supply is the voltage across a lit shape in its own slot. If it's none, it's trimmed to suit
 // the curve.
@@ -13,12 +13,13 @@ pub data Optics {
   supply_mv: u16? = none,
 }
 
-// Each list has an item for each shape.
+// Each list but `columns` has an item for each shape.
 pub type Glass {
   pub readonly wires: Wiring,
   pub readonly driver: Driver,
   pub readonly curve: Curve,
   pub readonly step_mv: u16,
+  columns: List<Column>,
   rise: Speed,
   fall: Speed,
   pub readonly lit: List<Bool>,
@@ -29,6 +30,7 @@ pub type Glass {
 }
   claim @driver.rows == @wires.rows and @lit.size == @wires.shapes and @rms_mv.size == @wires.shapes
   claim @targets.size == @wires.shapes and @darkness.size == @wires.shapes
+  claim @wires.are_its_columns(@columns)
 
   // Each crystal has the voltage of its own crossing, in a scan of the present picture.
   claim every shape in 0..@wires.shapes {
@@ -78,6 +80,7 @@ pub fn Glass.new(wires: Wiring, optics: Optics) -> Glass {
     driver: scanner,
     curve: optics.curve,
     step_mv,
+    columns: wires.shapes_by_column(),
     rise: crystal.speed(optics.rise_ms),
     fall: crystal.speed(optics.fall_ms),
     lit: List.filled(wires.shapes, false),
@@ -96,87 +99,85 @@ pub fn Glass.show(edit self, is_lit: fn(Size) -> Bool) {
   claim @darkness == old @darkness and identical(@wires, old @wires)
 
   var column_lit = List.filled(@wires.rows, false), energies = List.filled(@wires.rows, 0)
-  var end: Size = 0
-  for column in 0..@wires.columns {
-    invariant end <= @wires.shapes and every shape, place in @wires.layout.places {
-      (shape < end) == (place < column * @wires.rows)
+  for number in 0..@columns.size {
+    invariant every shape, place in @wires.layout.places {
+      if place < number * @wires.rows { @lit[shape] == is_lit(shape) }
     }
 
-    invariant every shape in 0..end { @lit[shape] == is_lit(shape) }
-
-    (first, top) = (end, column * @wires.rows)
-    var has_changed = false
-    column_lit.fill(false)
-    while end < @wires.shapes and @wires.layout.places[end] < top + @wires.rows {
-      invariant first <= end <= @wires.shapes and every shape in first..end {
-        row = @wires.layout.places[shape] - top
-        0 <= row < @wires.rows and column_lit[row] == is_lit(shape)
-      }
-
-      // A spare's row stays unlit.
-      invariant every row in 0..@wires.rows {
-        if column_lit[row] { @wires.layout.places.has(top + row) }
-      }
-
-      invariant if not has_changed {
-        every shape in first..end { @lit[shape] == is_lit(shape) }
-      }
-
-      row = @wires.layout.places[end] - top
-      column_lit[row] = is_lit(end)
-      has_changed = has_changed or column_lit[row] != @lit[end]
-      end += 1
-    }
-
-    if has_changed { @scan_column(column, first, end, column_lit, edit energies) }
+    column = @columns[number]
+    has_changed = @build_picture(column, is_lit, edit column_lit)
+    if has_changed { @scan_column(column, column_lit, edit energies) }
   }
 }
 
-// The column's shapes are those from `first` up to `end`.
-fn Glass.scan_column(
-  edit self,
-  column: Int,
-  first: Size,
-  end: Size,
-  column_lit: [Bool],
-  edit energies: [Int],
-) {
-  require 0 <= column < @wires.columns, first <= end <= @wires.shapes
-  spec top = column * old @wires.rows
-  proved require every shape, place in @wires.layout.places {
-    (first <= shape < end) == (top <= place < top + @wires.rows)
+// It has an item for each of the column's rows, and only a row that has a shape may be lit.
+spec fn is_picture_for(column_lit: [Bool], column: Column, wires: Wiring) -> Bool {
+  column_lit.size == wires.rows and every row, is_lit in column_lit {
+    if is_lit { wires.layout.places.has(column.number * wires.rows + row) }
+  }
+}
+
+// Returns whether the picture differs from the one that the column has now. Looking for that in a
+// pass of its own is slower.
+fn Glass.build_picture(
+  self,
+  column: Column,
+  is_lit: fn(Size) -> Bool,
+  edit column_lit: [Bool],
+) -> Bool {
+  proved require @wires.has_column(column) and column_lit.size == @wires.rows
+  claim is_picture_for(column_lit, column, @wires)
+  claim every shape in column.first_shape..column.end_shape {
+    column_lit[@wires.row_in(column, shape)] == is_lit(shape)
   }
 
-  proved require column_lit.size == @wires.rows and every row, is_lit in column_lit {
-    if is_lit { @wires.layout.places.has(top + row) }
+  claim result
+    or every shape in column.first_shape..column.end_shape { @lit[shape] == is_lit(shape) }
+
+  column_lit.fill(false)
+  var has_changed = false
+  for shape in column.first_shape..column.end_shape {
+    is_now_lit = is_lit(shape)
+    column_lit[@wires.row_in(column, shape)] = is_now_lit
+    has_changed = has_changed or is_now_lit != @lit[shape]
   }
 
+  has_changed
+}
+
+fn Glass.scan_column(edit self, column: Column, column_lit: [Bool], edit energies: [Int]) {
+  proved require @wires.has_column(column) and is_picture_for(column_lit, column, @wires)
   claim @darkness == old @darkness and identical(@wires, old @wires)
-  claim every shape, place in @wires.layout.places {
-    @lit[shape] == if first <= shape < end { column_lit[place - top] } else { old @lit[shape] }
+  claim every shape in 0..@wires.shapes {
+    @lit[shape]
+      == if column.first_shape <= shape < column.end_shape {
+        column_lit[@wires.row_in(column, shape)]
+      } else {
+        old @lit[shape]
+      }
   }
 
   @is_at_rest = false
   @driver.scan(column_lit, edit energies)
-  for shape in first..end {
-    invariant every other, place in @wires.layout.places {
-      if first <= other < shape {
-        @lit[other] == column_lit[place - top]
-          and @driver.is_rms(@rms_mv[other], energies[place - top], @step_mv)
+  for shape in column.first_shape..column.end_shape {
+    invariant every other in 0..@wires.shapes {
+      if column.first_shape <= other < shape {
+        row = @wires.row_in(column, other)
+        @lit[other] == column_lit[row] and @driver.is_rms(@rms_mv[other], energies[row], @step_mv)
       } else {
         @lit[other] == old @lit[other] and @rms_mv[other] == old @rms_mv[other]
       }
     }
 
-    row = @wires.layout.places[shape] - column * @wires.rows
+    row = @wires.row_in(column, shape)
     @lit[shape] = column_lit[row]
     @rms_mv[shape] = @driver.rms_mv(energies[row], @step_mv)
     @targets[shape] = @curve.darkness(@rms_mv[shape])
   }
 
-  prove column_picture(column, @wires, @lit) == column_lit
+  prove column_picture(column.number, @wires, @lit) == column_lit
   prove every other in 0..@wires.columns {
-    if other != column {
+    if other != column.number {
       column_picture(other, @wires, @lit) == column_picture(other, @wires, old @lit)
     }
   }

@@ -32,6 +32,14 @@ pub fn Layout.add_spares(edit self, count: Size) {
 
 pub fn Layout.spares(self) -> Size { @size - @places.size }
 
+// Counts the shapes that have an earlier place.
+pub fn Layout.shapes_before(self, place: Int) -> Size {
+  claim result <= @places.size
+    and every shape, taken in @places { (shape < result) == (taken < place) }
+
+  @places.partition_point(taken => taken < place)
+}
+
 // Returns none for a spare, and for any place after the last.
 pub fn Layout.shape_at(self, place: Int) -> Size? {
   claim if result is some(shape) { shape < @places.size and @places[shape] == place }
@@ -39,6 +47,6 @@ pub fn Layout.shape_at(self, place: Int) -> Size? {
     if taken == place { result == shape }
   }
 
-  shape = @places.partition_point(taken => taken < place)
+  shape = @shapes_before(place)
   if shape < @places.size and @places[shape] == place { shape } else { none }
 }

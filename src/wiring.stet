@@ -6,6 +6,9 @@ pub type Pins = Int where 2 <= it <= 65_535
 
 pub data Crossing { row: Int, column: Int }
 
+// A column wire and its shapes, which run from `first_shape` to just before `end_shape`.
+pub data Column { number: Int where 0 <= it < 65_535, first_shape: Size, end_shape: Size }
+
 // Shapes are numbered from 0. The layout's places fill each column from the top before they start
 // the next.
 pub type Wiring {
@@ -86,6 +89,38 @@ pub fn Wiring.shape_at(self, crossing: Crossing) -> Size? {
   claim if result is some(shape) { shape < @shapes and @crossing(shape) == crossing }
 
   @layout.shape_at(crossing.column * @rows + crossing.row)
+}
+
+// The column has just the shapes whose places are on its wire.
+pub spec fn Wiring.has_column(self, column: Column) -> Bool {
+  top = column.number * @rows
+  0 <= column.number < @columns
+    and column.first_shape <= column.end_shape <= @shapes
+    and every shape, place in @layout.places {
+      (shape < column.first_shape) == (place < top)
+        and (shape < column.end_shape) == (place < top + @rows)
+    }
+}
+
+// Returns each column with its shapes, from the left.
+pub fn Wiring.shapes_by_column(self) -> List<Column> {
+  claim @are_its_columns(result)
+
+  List.filled_by(@columns, number => Column {
+    number,
+    first_shape: @layout.shapes_before(number * @rows),
+    end_shape: @layout.shapes_before(number * @rows + @rows),
+  })
+}
+
+pub spec fn Wiring.are_its_columns(self, columns: [Column]) -> Bool {
+  columns.size == @columns
+    and every number, column in columns { column.number == number and @has_column(column) }
+}
+
+// This is the row of the shape's crossing, but it's quicker, as it doesn't divide.
+pub fn Wiring.row_in(self, column: Column, shape: Size) -> Int {
+  @layout.places[shape] - column.number * @rows
 }
 
 pub fn Wiring.above(self, shape: Size) -> Above {

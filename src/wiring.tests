@@ -53,6 +53,14 @@ test "shapes skip the spares, across the end of a column too" {
     == [none, none, some(2), none]
 }
 
+test "each column has its own shapes, and one of only spares has none" {
+  wiring = assign(spelled("a---bc--"), 6)
+  columns = wiring.shapes_by_column()
+  expect columns.map(column => (column.first_shape, column.end_shape))
+    == [(0, 1), (1, 1), (1, 3), (3, 3)]
+  expect wiring.row_in(columns[2], 1) == 0 and wiring.row_in(columns[2], 2) == 1
+}
+
 fn splits(shapes: Size) -> List<(Int, Int)> {
   choices(packed(shapes)).map(wiring => (wiring.rows, wiring.columns))
 }
