@@ -1,10 +1,17 @@
 import ./design
-import ./handheld { Handheld }
+import ./playback
 import ./presses
-import ./wiring
 
 expect ratio(10_000, 0) == 1000
 expect ratio(5000, 5000) == 100
+
+// Returns the meter's readings, and the glass as it was after each tick.
+fn watch_run(plan: design.Design, presses_text: Str) -> (List<Reading>, List<Glass>) {
+  frames = playback.frames(plan, presses.parse(presses_text, plan.buttons))
+  var meter = Meter.new(plan.shapes.size)
+  for frame in frames { meter.watch(frame.tick, frame.glass) }
+  (meter.readings(), frames.map(frame => frame.glass))
+}
 
 // The two rows have 1/2 bias, so a step of 1000 mV gives a lit shape 1581 mV, and any other 707.
 fn measure(presses_text: Str) -> List<Reading> {
@@ -25,12 +32,7 @@ fn measure(presses_text: Str) -> List<Reading> {
     shape unused nothing 0 0 | lives = 0
     shape spare nothing 0 0 | lives = 0
     """)
-  var device = Handheld.new(plan, wiring.assign(plan.layout, 4)), meter = Meter.new(4)
-  _ = device.play(plan, presses.parse(presses_text, plan.buttons), (_, tick, now) => {
-    meter.watch(tick, now.glass)
-  })
-
-  meter.readings()
+  watch_run(plan, presses_text).0
 }
 
 test "a shape that's lit for two ticks gets to 75%, and trails through 37% and 18%" {
@@ -76,18 +78,6 @@ fn watch_slides(slides: [Slide], rise_ms: u8, fall_ms: u8) -> (List<Reading>, Li
   }
 
   watch_run(plan, "{text}{ms} end")
-}
-
-// Returns the meter's readings, and the glass as it was after each tick.
-fn watch_run(plan: design.Design, presses_text: Str) -> (List<Reading>, List<Glass>) {
-  var device = Handheld.new(plan, wiring.assign(plan.layout, plan.pins))
-  var meter = Meter.new(plan.shapes.size), seen = List<Glass>()
-  _ = device.play(plan, presses.parse(presses_text, plan.buttons), (_, tick, now) => {
-    meter.watch(tick, now.glass)
-    seen.push(now.glass)
-  })
-
-  (meter.readings(), seen)
 }
 
 test "the weakest lit voltage and the strongest unlit one are kept, whenever they come" {

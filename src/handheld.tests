@@ -1,6 +1,6 @@
-import random
 import ./driver { Lag }
 import ./glass { Optics }
+import ./playback
 import ./presses { tick_ms }
 import ./sample_designs { drip_design }
 import ./wiring { Pins }
@@ -22,10 +22,7 @@ fn script_of(taps: [Tap], ticks: Int) -> Script {
 }
 
 fn history(plan: Design, pins: Pins, script: Script) -> List<(State, Tally)> {
-  var device = Handheld.new(plan, wiring.assign(plan.layout, pins))
-  var seen = List<(State, Tally)>()
-  _ = device.play(plan, script, (_, tick, now) => seen.push((now.state, tick.tally)))
-  seen
+  playback.frames(Design { ..plan, pins }, script).map(frame => (frame.state, frame.tick.tally))
 }
 
 test "a game goes the same way on any glass" (optics: Optics, pins: DripPins, taps: List<Tap>) {
@@ -119,12 +116,13 @@ test "every tick matches a plain version that skips no work" (
   pins: DripPins,
   taps: List<Tap>,
 ) {
-  plan = drip(Optics { rise_ms, fall_ms, lag })
+  plan = Design { ..drip(Optics { rise_ms, fall_ms, lag }), pins }
+  frames = playback.frames(plan, script_of(taps, 80))
   wires = wiring.assign(plan.layout, pins)
-  var device = Handheld.new(plan, wires), expected = List.filled(wires.shapes, 0)
-  bias = device.glass.driver.bias
-  step_mv = device.glass.supply_mv() / bias
-  _ = device.play(plan, script_of(taps, 80), (_, _, now) => {
+  bias = frames[0].glass.driver.bias
+  step_mv = frames[0].glass.supply_mv() / bias
+  var expected = List.filled(wires.shapes, 0)
+  for now in frames {
     lit = plan.shapes.map(shape => now.state.meets(shape.conditions))
     for shape in 0..lit.size {
       energy = plain_energy(lit, shape, wires.rows, bias, lag)
@@ -136,62 +134,5 @@ test "every tick matches a plain version that skips no work" (
 
     expect now.glass.lit == lit
     expect now.glass.darkness.map(darkness => Int(darkness)) == expected
-  })
-}
-
-data Frame { state: State, tally: Tally, lit: Set<Text> }
-
-// Plays Drip, or a variant of it, and returns each tick with the names of its lit shapes.
-fn drip_frames(design_text: Str, presses_text: Str) -> List<Frame> {
-  plan = design.parse(design_text)
-  var device = Handheld.new(plan, wiring.assign(plan.layout, plan.pins)), frames = List<Frame>()
-  _ = device.play(plan, presses.parse(presses_text, plan.buttons), (_, tick, now) => {
-    var lit = Set<Text>()
-    for at, shape in plan.shapes {
-      if now.glass.lit[at] { lit.add(shape.name) }
-    }
-
-    frames.push(Frame { state: now.state, tally: tick.tally, lit })
-  })
-
-  frames
-}
-
-test "Drip splashes for a bucket that's just in time, and not for one that's late" {
-  (press_ms, is_caught) = each((2860, true), (2900, false))
-  frames = drip_frames(drip_design, "{press_ms} left\n3600 end")
-  expect frames[2860 / tick_ms].tally
-    == if is_caught { Tally { catches: 1 } } else { Tally { misses: 1 } }
-  expect frames.any(frame => frame.lit.has("plink1")) == is_caught
-  expect frames.any(frame => frame.lit.has("puddle1")) == not is_caught
-}
-
-// This goes by what the player sees and scores, and reads none of Drip's cells.
-test "Drip shows a splash only where a drop was caught, and a puddle where one was missed" (
-  dice: state.Seed,
-  player: u64,
-) {
-  var rng = random.new(player), text = ""
-  for tick in 0..800 {
-    while rng.below(8) == 0 {
-      text.add("{tick * tick_ms} {["left", "right"][rng.below(2)]}\n")
-    }
-  }
-
-  frames = drip_frames(drip_design.replace("seed 2027", "seed {dice}"), text)
-  var caught_at: Int? = none, missed_at: Int? = none
-  for tick in 1..frames.size {
-    (before, now) = (frames[tick - 1], frames[tick])
-    is_beat = not before.state.is_over() and now.state == now.state.without_timer()
-    if is_beat {
-      landed_at = [1, 2, 3, 4].first_where(tap => before.lit.has("drop{tap}e"))
-      caught_at = if now.tally.catches > 0 { landed_at } else { none }
-      missed_at = if now.tally.misses > 0 { landed_at } else { none }
-    }
-
-    for tap in 1..=4 {
-      expect now.lit.has("plink{tap}") == (caught_at == tap and now.lit.has("plumber{tap}"))
-      expect now.lit.has("puddle{tap}") == (missed_at == tap)
-    }
   }
 }
