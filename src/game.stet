@@ -20,27 +20,31 @@ pub data Move { event: Event, conditions: List<Condition>, actions: List<Action>
 
 pub data Tally { catches: Int = 0, misses: Int = 0 }
 
-// A designer's cell is a byte, and wraps around as the chip's would.
-fn Operator.apply(self, cell: u8, value: u8) -> u8 {
+// A designer's cell is a byte, and wraps around as the chip's would. The pace stops at 0 and 255,
+// or a game that kept speeding up would suddenly crawl.
+fn Operator.apply_to(self, cell: Cell, byte: u8, value: u8) -> u8 {
+  if cell == pace_cell { @saturating(byte, value) } else { @wrapping(byte, value) }
+}
+
+fn Operator.wrapping(self, byte: u8, value: u8) -> u8 {
   match self {
     :set => value
-    :add => cell +% value
-    :subtract => cell -% value
-    :combine => cell | value
-    :mask => cell & value
-    :shift_left => if value < 8 { cell <<% value } else { 0 }
-    :shift_right => if value < 8 { cell >> value } else { 0 }
+    :add => byte +% value
+    :subtract => byte -% value
+    :combine => byte | value
+    :mask => byte & value
+    :shift_left => if value < 8 { byte <<% value } else { 0 }
+    :shift_right => if value < 8 { byte >> value } else { 0 }
   }
 }
 
-// The pace stops at 0 and 255, or a game that kept speeding up would suddenly crawl.
-fn Operator.apply_to_pace(self, pace: u8, value: u8) -> u8 {
+fn Operator.saturating(self, byte: u8, value: u8) -> u8 {
   match self {
-    :add => pace.saturating_add(value)
-    :subtract => pace.saturating_sub(value)
-    // A shift of 8 already takes any pace but 0 past the end.
-    :shift_left => u8(min(Int(pace) << min(value, 8), 255))
-    :set | :combine | :mask | :shift_right => @apply(pace, value)
+    :add => byte.saturating_add(value)
+    :subtract => byte.saturating_sub(value)
+    // A shift of 8 already takes any byte but 0 past the end.
+    :shift_left => u8(min(Int(byte) << min(value, 8), 255))
+    :set | :combine | :mask | :shift_right => @wrapping(byte, value)
   }
 }
 
@@ -73,10 +77,8 @@ fn make_move(edit state: State, actions: [Action], edit tally: Tally) -> Bool {
   for action in actions {
     if state.is_over() { return false }
     match action {
-      :change(cell, operator, value) if cell == pace_cell =>
-        state.set(cell, operator.apply_to_pace(state.bytes[cell], state.value(value)))
       :change(cell, operator, value) =>
-        state.set(cell, operator.apply(state.bytes[cell], state.value(value)))
+        state.set(cell, operator.apply_to(cell, state.bytes[cell], state.value(value)))
       :roll(cell, sides) => {
         rolled = state.roll(sides)
         state.set(cell, rolled)

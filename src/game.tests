@@ -38,8 +38,9 @@ test "the game stops at its last life, even partway through a move" {
 }
 
 test "each operator, at the edges of a byte" {
-  expect Operator.all.map(operator => operator.apply(0x81, 1)) == [1, 0x82, 0x80, 0x81, 1, 2, 0x40]
-  expect Operator.all.map(operator => operator.apply(3, 255)) == [255, 2, 4, 255, 3, 0, 0]
+  expect Operator.all.map(operator => operator.wrapping(0x81, 1))
+    == [1, 0x82, 0x80, 0x81, 1, 2, 0x40]
+  expect Operator.all.map(operator => operator.wrapping(3, 255)) == [255, 2, 4, 255, 3, 0, 0]
 }
 
 test "a roll lands below its sides" (sides: Sides, seed: u16) {
