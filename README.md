@@ -159,7 +159,7 @@ Counted over all 65,535 seeds, with the same N for each roll:
 
 **Two bytes can't make every long run of rolls possible.** The dice visit every seed in 65,535 rolls and then repeat, so a run has at most that many outcomes. Four rolls of 16 have more, and gaps begin sooner than that: some outcomes of five rolls of 8, three of 20 or two of 100 never come up.
 
-One game may see fewer still. If every spin takes three rolls, its spins start from only a third of the seeds, since 65,535 divides by 3. On any seed, three reels of up to 13 still show every outcome, and those of up to 16 show three of each number. But reels of 14 to 16 miss a few other outcomes, at most 28 of 4,096, and which ones depends on the seed. A spare `roll 1` in each spin cures that, as does any count of rolls that doesn't divide by 3, 5, 17 or 257.
+One game may see fewer still. If every spin takes three rolls, its spins start from only a third of the seeds, since 65,535 divides by 3. On any seed, three reels of up to 13 still show every outcome, and those of up to 16 show three of each number. But reels of 14 to 16 miss a few other outcomes, at most 28 of 4,096, and which ones depends on the seed. An extra `roll 1` in each spin cures that, as does any count of rolls that doesn't divide by 3, 5, 17 or 257.
 
 ## What's proved
 

@@ -1,7 +1,6 @@
 // Turns a shape's pen strokes into pixels, with 4 x 4 samples in each to smooth its edges.
 
 pub type Coordinate = Int where -32_767 <= it <= 32_767
-pub type Side = Int where 1 <= it <= 32_767
 pub type Pen = Int where 1 <= it <= 255
 
 pub data Point { x: Coordinate, y: Coordinate }

@@ -3,7 +3,8 @@ import ./crystal { Curve, Darkness }
 import ./glass { Glass }
 import ./handheld { Tick }
 
-// A shape that's switched off leaves a trail until it's within this of its ghost's darkness.
+// A shape that's switched off leaves a trail until it's within this of the shade that it's
+// fading to, which may be lighter than the report's ghost.
 const trail_margin = 1000
 
 // The longest run has fewer than 2^28 ticks, so counting them never wraps.

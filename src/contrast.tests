@@ -30,7 +30,7 @@ fn measure(presses_text: Str) -> List<Reading> {
     shape blinks nothing 0 0 | on has 0
     shape steady nothing 0 0
     shape unused nothing 0 0 | lives = 0
-    shape spare nothing 0 0 | lives = 0
+    shape filler nothing 0 0 | lives = 0
     """)
   watch_run(plan, presses_text).0
 }
@@ -114,7 +114,7 @@ test "the readings match a plain version that keeps every tick" (
   expect readings == List.filled_by(8, shape => plain_reading(seen, shape))
 }
 
-test "a trail is over 10 points darker than its ghost, and not just 10" {
+test "a trail is over 10 points darker than the shade that it's fading to, and not just 10" {
   var ticks: List<Ticks> = [4, 4, 4]
   count_trails(edit ticks, [false, false, true], [1500, 1501, 9000], [500, 500, 500])
   expect ticks == [0, 5, 0]
@@ -140,7 +140,7 @@ test "being lit ends a trail, even on a tick when nothing moves" {
     shape last nothing 0 0 | is_on = 1
 
     """
-  for spare in 0..6 { text.add("shape spare{spare} nothing 0 0 | lives = 0\n") }
+  for at in 0..6 { text.add("shape filler{at} nothing 0 0 | lives = 0\n") }
   (readings, seen) = watch_run(design.parse(text), "20 on\n1620 off\n1640 on\n1660 off\n4000 end")
   expect seen[82].lit[2] and seen[82].darkness == seen[81].darkness
   expect readings[2] == plain_reading(seen, 2)

@@ -29,7 +29,7 @@ test "a full grid uses each crossing once, and one more shape is refused" {
   expect assign(packed(capacity(pins) + 1), pins) fails TooManyShapes { .. }
 }
 
-test "the last column may have spare crossings" {
+test "the last column may have empty crossings after the last shape" {
   wiring = assign(packed(5), 5)
   expect wiring.shape_at(Crossing { row: 0, column: 2 }) == 4
   expect wiring.shape_at(Crossing { row: 1, column: 2 }) is none
