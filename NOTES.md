@@ -14,12 +14,12 @@ None.
 8. No shape's line shows a darker ghost than `Ghost` does, and none falls over 10.0 points short of its lit shade without a `Faint` line.
 9. A rating is exactly the worst that can happen. On that wiring, with any presses and any supply that it covers, `play` never reports a lighter lit shade, a darker ghost or a lower contrast for any shape. And some shape, pictures and covered supply give each of its figures.
 10. No allowed supply rates better than the one in the table.
-11. Whatever the presses, Drip lights a splash only for a drop that was caught.
+11. No outcome of up to three rolls in a row, each with the same N of 16 or less, is impossible: some seed gives it. That's counted over all seeds, and not within one game.
+12. Whatever the presses, Drip lights a splash only for a drop that was caught.
 
 ## Other rules that a user would notice
 - Buttons and power use none of a design's pins.
-- Presses come from a file, and the game isn't played live.
-- A supply that's too weak to tell lit from unlit is played, and the report shows its poor contrast. Rule 6 holds in the driver's steps, but voltages are whole millivolts, so the two can tie with a tiny `supply` or a `lag` near 49. A `supply` below the bias's divisor drives nothing.
+- A supply that's too weak to tell lit from unlit is played, and the report shows its poor contrast. A `supply` below the bias's divisor drives nothing.
 - The bias is 1 over 1 + the square root of the rows, to the nearest. A `supply` is rounded down to a multiple of that divisor.
 - A time counts as the 20 ms tick that holds it, and a run includes the tick of its `end`.
 - The tick at 0 ms counts toward the first beat, so with `pace 25` the beats are at 480 ms, 980 ms and so on.
