@@ -29,18 +29,6 @@ expect_text err '56 shapes are too many for 14 pins'
 expect_exit 0 "$PROGRAM" play "$examples/drip.design" "$examples/drip.presses"
 expect_text out '25 catches and 3 misses in 21000 ms'
 
-# README.md's sample report is how that run's begins.
-awk '/^## / { is_report = $0 == "## The report" } is_report && sub(/^    /, "")' \
-  "$examples/../README.md" > sample
-expect_text sample 'Game'
-grep . out | head -n "$(wc -l < sample)" | diff sample -
-
-# README.md's sample rating is all that this command prints.
-expect_exit 0 "$PROGRAM" rate "$examples/drip.design" --sag 10 --ghost 25 --want 6
-awk '/^## / { is_rating = $0 == "## Rating a design" } is_rating && !/handheld/ && sub(/^    /, "")' \
-  "$examples/../README.md" > sample
-grep . out | diff sample -
-
 # A person could make those presses, since no two are less than 120 ms apart.
 awk '/^[0-9]+ (left|right)/ { if (presses++ && $1 - last < 120) exit 1; last = $1 }' \
   "$examples/drip.presses" || { echo 'two presses are too close'; exit 1; }

@@ -1,0 +1,2 @@
+1200 swap
+3200 end
