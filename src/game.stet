@@ -22,8 +22,13 @@ pub data Tally { catches: Int = 0, misses: Int = 0 }
 
 // A designer's cell is a byte, and wraps around as the chip's would. The pace stops at 0 and 255,
 // or a game that kept speeding up would suddenly crawl.
-fn Operator.apply_to(self, cell: Cell, byte: u8, value: u8) -> u8 {
-  if cell == pace_cell { @saturating(byte, value) } else { @wrapping(byte, value) }
+fn change_cell(edit state: State, cell: Cell, operator: Operator, value: Value) {
+  // Reading the two bytes once, above the `if`, is slower.
+  if cell == pace_cell {
+    state.set(cell, operator.saturating(state.bytes[cell], state.value(value)))
+  } else {
+    state.set(cell, operator.wrapping(state.bytes[cell], state.value(value)))
+  }
 }
 
 fn Operator.wrapping(self, byte: u8, value: u8) -> u8 {
@@ -75,10 +80,10 @@ fn make_move(edit state: State, actions: [Action], edit tally: Tally) -> Bool {
   }
 
   for action in actions {
-    if state.is_over() { return false }
     match action {
-      :change(cell, operator, value) =>
-        state.set(cell, operator.apply_to(cell, state.bytes[cell], state.value(value)))
+      // As an `if` before the match, this makes a table of changes a few percent slower.
+      _ if state.is_over() => return false
+      :change(cell, operator, value) => change_cell(edit state, cell, operator, value)
       :roll(cell, sides) => {
         rolled = state.roll(sides)
         state.set(cell, rolled)
