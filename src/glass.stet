@@ -175,6 +175,8 @@ fn Glass.scan_column(edit self, column: Column, column_lit: [Bool], edit energie
     @targets[shape] = @curve.darkness(@rms_mv[shape])
   }
 
+  // This column now has the picture that was scanned. No other's has changed, so their voltages
+  // are still right.
   prove column_picture(column.number, @wires, @lit) == column_lit
   prove every other in 0..@wires.columns {
     if other != column.number {
